@@ -1,0 +1,39 @@
+// A chain of wheels. The first turns on a fixed hub, each of the others rides on the rim of the one
+// before it, and the last carries the brush.
+import ./vector { Vector }
+import ./wheel { Tick, Wheel, lap }
+
+// A picture is drawn as this many straight strokes.
+pub const picture_steps = 1024
+
+pub spec fn end_of_chain(hub: Vector, wheels: [Wheel], tick: Tick) -> Vector {
+  last = wheels.last() else return hub
+  end_of_chain(hub, wheels[..wheels.size - 1], tick) + last.arm(tick)
+}
+
+pub fn brush(hub: Vector, wheels: [Wheel], tick: Tick) -> Vector {
+  claim identical(result, end_of_chain(hub, wheels, tick))
+
+  var point = hub
+  for wheel in wheels { point += wheel.arm(tick) }
+  point
+}
+
+// The line that the brush draws in one lap. Its last point is worked out like any other, and isn't
+// a copy of the first.
+pub fn picture(hub: Vector, wheels: [Wheel]) -> List<Vector> {
+  claim result.size == picture_steps + 1
+
+  // The drawing always closes.
+  claim identical(result[picture_steps], result[0])
+
+  proof lap_ends_at_start(hub, wheels)
+  List.filled_by(picture_steps + 1, step => brush(hub, wheels, step * (lap / picture_steps)))
+}
+
+// Each wheel has made a whole number of turns, so the brush is exactly where it began.
+proof fn lap_ends_at_start(hub: Vector, wheels: [Wheel]) {
+  claim identical(end_of_chain(hub, wheels, lap), end_of_chain(hub, wheels, 0))
+
+  if wheels.size > 0 { lap_ends_at_start(hub, wheels[..wheels.size - 1]) }
+}
