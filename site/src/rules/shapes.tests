@@ -1,0 +1,17 @@
+// Doodles that several files' tests share.
+import ./doodle { Doodle }
+import ./vector { Vector }
+
+// Generated corners are spread over the wall, and a little past its edges.
+pub fn scribble(corners: [(u8, u8)]) -> Doodle? {
+  Doodle.of(corners.map(((x, y)) => Vector(spread_out(x), spread_out(y))))
+}
+
+fn spread_out(n: u8) -> F64 { F64(Int(n) * 263 % 700 - 30) }
+
+pub fn polygon(corners: [(Int, Int)]) -> Doodle {
+  Doodle.of(corners.map(((x, y)) => Vector(F64(x), F64(y)))) else panic("the polygon is too small")
+}
+
+// Its sides are 400 long, its middle is at (300, 320), and it's drawn clockwise.
+pub fn square() -> Doodle { polygon([(100, 120), (500, 120), (500, 520), (100, 520)]) }
