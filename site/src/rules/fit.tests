@@ -1,0 +1,35 @@
+import ./shapes { polygon, scribble, square }
+
+test "a square's wheels come largest first" {
+  expect Fit(square()).wheels[..5].map(it => Int(it.turns)) == [1, -3, 5, -7, 9]
+}
+
+test "a faster wheel comes first if it's larger" {
+  twice_round = polygon([(100, 100), (500, 100), (300, 500), (120, 110), (480, 110), (300, 470)])
+  expect Fit(twice_round).wheels[0].turns == 2
+}
+
+// A corner is 282.84 from the middle, and the first wheels reach 229.27, 25.48 and 9.17 of that.
+test "a square's strays are what's left of the way to its corners" {
+  expect Fit(square()).strays[..4] == [7072, 1340, 703, 474]
+}
+
+test "a stray that equals the tolerance meets it" {
+  fitted = Fit(square())
+  expect [1340, 1339, 703, 702].map(limit => Int(fitted.count_for(limit))) == [1, 2, 2, 3]
+}
+
+test "the count stops at the first that meets the tolerance, though the next one misses it" {
+  fitted = Fit(polygon([(100, 100), (500, 100), (500, 200), (200, 200), (200, 500), (100, 500)]))
+  dip = fitted.strays.find_where(worst => worst < fitted.strays[fitted.count_for(worst) + 1])
+    else panic("each wheel improves this doodle")
+  expect dip < 20 and fitted.count_for(fitted.strays[dip]) == dip
+}
+
+test "every stop of the slider can be met" (corners: List<(u8, u8)>) {
+  fitted = Fit(scribble(corners) else return)
+  for limit in tolerance.stops {
+    count = fitted.count_for(limit)
+    expect count >= 1 and fitted.strays[count] <= limit
+  }
+}

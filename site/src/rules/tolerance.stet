@@ -1,0 +1,21 @@
+// How far the brush may stray from the doodle.
+
+// A distance in hundredths of a percent of the doodle's span, so that a small doodle is held to the
+// same likeness as a large one.
+pub type Stray = Int where it >= 0
+
+// The slider's stops, from the loosest to the tightest.
+pub const stops: List<Stray> = [
+  4000, 3500, 3000, 2500, 2200, 2000, 1800, 1600, 1400, 1200, 1000, 900, 800, 700, 600, 500, 450,
+  400, 350, 300, 250, 220, 200, 180, 160, 140, 120, 100, 90, 80, 70, 60, 50, 40, 30,
+]
+
+// This rounds up, so that a brush which is just over the tolerance never passes as within it.
+pub fn stray(distance: F64, span: F64) -> Stray {
+  (distance / span * 10_000.0).ceil().to_int_clamped(0)
+}
+
+pub fn percent(amount: Stray) -> Text { "{F64(amount) / 100.0}%" }
+
+expect stray(100.0, 400.0) == 2500 and stray(100.001, 400.0) == 2501
+expect percent(2500) == "25%" and percent(250) == "2.5%" and percent(7) == "0.07%"
