@@ -20,3 +20,8 @@ pub fn turned(turns: Turns, tick: Tick) -> F64 {
 
 pub fn Wheel.angle(self, tick: Tick) -> F64 { @phase + turned(@turns, tick) }
 pub fn Wheel.arm(self, tick: Tick) -> Vector { Vector.polar(@radius, @angle(tick)) }
+
+// A jammed wheel still makes a whole number of turns in a lap, which is none.
+pub fn Wheel.stopped_at(self, tick: Tick) -> Wheel {
+  Wheel { turns: 0, radius: @radius, phase: @angle(tick) }
+}

@@ -1,0 +1,92 @@
+// The wheels that are on the wall, and which of them are jammed.
+import ./chain
+import ./fit { Fit }
+import ./tolerance { Stray }
+import ./vector { Vector }
+import ./wheel { Tick, Wheel }
+
+// `jams` has an entry for each mounted wheel, which is the tick that it was jammed at, if it was.
+// The wheels in `fit` are never changed, so freeing one has nothing to work out again.
+pub type Machine {
+  pub readonly fit: Fit,
+  pub readonly tolerance: Stray,
+  pub readonly jams: List<Tick?>,
+}
+  claim @fit.is_first_to_meet(@jams.size, @tolerance)
+
+pub fn Machine.new(take fitted: Fit, limit: Stray) -> Machine {
+  claim identical(result.fit, fitted) and result.tolerance == limit
+  claim every jam in result.jams { jam is none }
+
+  jams: List<Tick?> = List.filled(fitted.count_for(limit), none)
+  Machine { fit: fitted, tolerance: limit, jams }
+}
+
+pub fn Machine.count(self) -> Size { @jams.size }
+pub fn Machine.hub(self) -> Vector { @fit.target.hub }
+pub fn Machine.is_jammed(self, index: Size) -> Bool { @jams[index] is not none }
+
+// The mounted wheels, as they turn now.
+pub fn Machine.wheels(self) -> List<Wheel> {
+  claim result.size == @count()
+  claim every index, jam in @jams {
+    if jam is none {
+      identical(result[index], @fit.wheels[index])
+    } else {
+      result[index].turns == 0 and result[index].radius == @fit.wheels[index].radius
+    }
+  }
+
+  List.filled_by(@count(), index => match @jams[index] {
+    some(tick) => @fit.wheels[index].stopped_at(tick)
+    none => @fit.wheels[index]
+  })
+}
+
+pub fn Machine.picture(self) -> List<Vector> { chain.picture(@hub(), @wheels()) }
+
+// A wheel that stays on keeps its jam. One that's taken off loses it, so no jam is ever hidden.
+pub fn Machine.set_tolerance(edit self, limit: Stray) {
+  claim @tolerance == limit and identical(@fit, old @fit)
+  claim every index, jam in @jams {
+    if index < old @count() { jam == (old @jams)[index] } else { jam is none }
+  }
+
+  @jams = List.filled_by(@fit.count_for(limit), index => if index < @jams.size {
+    @jams[index]
+  } else {
+    none
+  })
+
+  @tolerance = limit
+}
+
+// Jams a wheel where it stands at `tick`, or frees it if it's jammed.
+pub fn Machine.toggle(edit self, index: Size, tick: Tick) {
+  require index < @count()
+
+  claim @count() == old @count()
+  claim every other, jam in @jams {
+    if other == index { (jam is none) == old @is_jammed(index) } else { jam == (old @jams)[other] }
+  }
+
+  @jams[index] = if @is_jammed(index) { none } else { tick }
+}
+
+// This states a rule about two calls for the prover, and the page never runs it.
+pub fn freeing_restores(
+  before: Machine,
+  index: Size,
+  jammed_at: Tick,
+  freed_at: Tick,
+) -> ProofOnly<Bool> {
+  require index < before.count() and not before.is_jammed(index)
+
+  claim result
+
+  var after = copy before
+  after.toggle(index, jammed_at)
+  after.toggle(index, freed_at)
+  (earlier, later) = (before.picture(), after.picture())
+  proof_only(identical(after, before) and identical(later, earlier))
+}
