@@ -1,0 +1,37 @@
+// Helpers with which the page tests work the page, and read back what it draws.
+import test_tabs { BrowserTab, css, open_tab }
+import ./rules/tolerance
+import ./rules/vector { Vector }
+
+// The square runs clockwise from (120, 120) to (520, 520), and its wheels can be worked out by
+// hand. The one that makes n turns has a radius of 229.27 / n², for n = 1, -3, 5, -7 and so on, and
+// all of them start out pointing at the top left corner. At 5% it has three.
+pub fn open_square() -> BrowserTab {
+  tab = open_tab("/")
+  tab.click("Square")
+  slide_to(tab, 500)
+  tab
+}
+
+pub fn slide_to(tab: BrowserTab, limit: tolerance.Stray) {
+  tab.type("Tolerance", "{tolerance.stops.find(limit) else panic("the slider has no such stop")}")
+}
+
+pub fn attribute(tab: BrowserTab, selector: Str, name: Str) -> Text {
+  tab.attribute(css(selector), name) else panic("the attribute is missing")
+}
+
+// The numbers in a path or a transform.
+pub fn numbers(text: Str) -> List<F64> {
+  spaced = text.bytes.map(byte => if byte is '0'..='9' | '.' | '-' { byte } else { ' ' })
+  spaced.words().list().map(word => word.to_float() else panic("that isn't a number"))
+}
+
+pub fn path(tab: BrowserTab, selector: Str) -> List<Vector> {
+  found = numbers(attribute(tab, selector, "d"))
+  List.filled_by(found.size / 2, index => Vector(found[2 * index], found[2 * index + 1]))
+}
+
+pub fn is_circle(points: [Vector], middle: Vector, radius: F64) -> Bool {
+  points.size > 100 and points.all(point => point.distance_to(middle).is_near(radius, 0.1))
+}

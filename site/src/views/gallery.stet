@@ -1,0 +1,26 @@
+// The row of doodles to choose from.
+import ../rules/doodle { Doodle, wall_size }
+import ../rules/presets { Preset }
+import ../state/studio
+import ./svg
+
+pub view Gallery() {
+  <section>
+    <h2>"Draw one looping line"</h2>
+    <p class="muted">"Sketch right on the wall, or borrow one of these."</p>
+    <div class="gallery">
+      for preset in Preset.all {
+        <Thumbnail label={preset.label} shown={preset.doodle()}/>
+      }
+    </div>
+  </section>
+}
+
+view Thumbnail(label: Str, shown: Doodle) {
+  <button class="plain tile" aria-pressed={shown == studio.drawn} on.click={studio.mount(shown)}>
+    <svg viewBox="0 0 {wall_size} {wall_size}" aria-hidden="true">
+      <path d={svg.ring(shown.corners)}/>
+    </svg>
+    {label}
+  </button>
+}

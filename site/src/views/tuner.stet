@@ -1,0 +1,37 @@
+// The tolerance slider, and what it comes to in wheels.
+import ../rules/tolerance { percent, stops }
+import ../state/studio
+
+pub view Tuner() {
+  live limit = studio.rig.tolerance
+  live count = studio.rig.count()
+  live stop: Int = stops.find(@limit) else panic("the tolerance is always one of the stops")
+
+  <section>
+    <h2>"Choose how close is close enough"</h2>
+    <div class="reading">
+      <output class="count">{@count.with_noun("wheel", "wheels")}</output>
+      <span class="limit">"Tolerance " <b>{percent(@limit)}</b></span>
+    </div>
+    <div class="slider">
+      "Rough"
+      <input
+        type="range"
+        aria-label="Tolerance"
+        aria-valuetext={percent(@limit)}
+        min="0"
+        max={stops.size - 1}
+        value={@stop}
+        on.input={studio.set_tolerance(stops[value])}
+      />
+      "Fine"
+    </div>
+    <p class="verdict muted">{verdict(studio.rig.fit.strays, @count)}</p>
+  </section>
+}
+
+fn verdict(strays: [tolerance.Stray], count: Size) -> Text {
+  achieved = "The brush strays by {percent(strays[count])} of the doodle’s size."
+  if count <= 1 { return achieved }
+  "{achieved} With one wheel fewer, it would stray by {percent(strays[count - 1])}."
+}
