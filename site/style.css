@@ -11,6 +11,7 @@
   --charcoal: light-dark(#3a332d, #e8e2d4);
   --paint: light-dark(#2451a6, #8fc0ff);
   --wood: light-dark(#9a6733, #d2a468);
+  --dark-wood: light-dark(#6b4220, #f0cf9c);
 }
 
 body { background: var(--paper) }

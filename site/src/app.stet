@@ -1,4 +1,5 @@
 import ./views/gallery { Gallery }
+import ./views/toolbar { Toolbar }
 import ./views/tuner { Tuner }
 import ./views/wall { Wall }
 
@@ -9,6 +10,7 @@ view Page() {
         <h1>"Wheels on the Well Wheel"</h1>
         <p>"Doodle on the wall, and a donkey will paint it back with nothing but circles."</p>
       </hgroup>
+      <Toolbar/>
     </header>
     <Wall/>
     <div class="panel">

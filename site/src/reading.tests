@@ -35,3 +35,15 @@ pub fn path(tab: BrowserTab, selector: Str) -> List<Vector> {
 pub fn is_circle(points: [Vector], middle: Vector, radius: F64) -> Bool {
   points.size > 100 and points.all(point => point.distance_to(middle).is_near(radius, 0.1))
 }
+
+// Wheels are counted from 1 here, as they are on the page.
+pub fn axle(tab: BrowserTab, nth: Int) -> Vector { position(tab, ".wheel:nth-child({nth})") }
+
+pub fn degrees(tab: BrowserTab, nth: Int) -> F64 {
+  numbers(attribute(tab, ".wheel:nth-child({nth})", "transform"))[2].floor_mod(360.0)
+}
+
+pub fn position(tab: BrowserTab, selector: Str) -> Vector {
+  found = numbers(attribute(tab, selector, "transform"))
+  Vector(found[0], found[1])
+}

@@ -37,3 +37,13 @@ proof fn lap_ends_at_start(hub: Vector, wheels: [Wheel]) {
 
   if wheels.size > 0 { lap_ends_at_start(hub, wheels[..wheels.size - 1]) }
 }
+
+// Where each wheel's axle is, and then the brush.
+pub fn axles(hub: Vector, wheels: [Wheel], tick: Tick) -> List<Vector> {
+  claim result.size == wheels.size + 1
+  claim every index, axle in result { identical(axle, end_of_chain(hub, wheels[..index], tick)) }
+
+  var points: List<Vector> = [hub]
+  for index, wheel in wheels { points.push(points[index] + wheel.arm(tick)) }
+  points
+}

@@ -1,0 +1,5 @@
+.rim { stroke: var(--wood); stroke-opacity: 0.8; fill: var(--wood); fill-opacity: 0.05 }
+.spokes { stroke: var(--wood); stroke-opacity: 0.3 }
+.arm { stroke: var(--dark-wood) }
+.axle { fill: var(--dark-wood) }
+.brush { fill: var(--paint); stroke: var(--plaster); stroke-width: 2px }

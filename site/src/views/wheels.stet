@@ -1,0 +1,42 @@
+// The chain of wheels, as it stands at this moment.
+import math { pi }
+import ../rules/vector { Vector }
+import ../state/studio
+import ../state/walk
+import ./svg
+
+// A smaller wheel would be hidden by its own axle. It's left undrawn, but still moves the brush.
+const smallest_drawn = 0.6
+
+pub view Chain() {
+  live drawn_count = studio.wheels.count(it => it.radius >= smallest_drawn)
+
+  <g class="chain">
+    for index in 0..@drawn_count {
+      <g class="wheel" transform={placement(index)}>
+        <Cartwheel radius={studio.wheels[index].radius}/>
+      </g>
+    }
+  </g>
+  <circle class="brush" r="5.5" transform={svg.translate(studio.brush)}/>
+}
+
+fn placement(index: Size) -> Text {
+  "{svg.translate(studio.axles[index])} {svg.rotate(studio.wheels[index].angle(walk.tick))}"
+}
+
+// A wheel round the origin, whose arm points along the x axis.
+pub view Cartwheel(radius: F64) {
+  live timber = min(radius * 0.16, 1.2 + radius * 0.025)
+
+  <circle class="rim" r={radius} stroke-width={@timber}/>
+  <path class="spokes" d={spokes(radius)} stroke-width={@timber * 0.5}/>
+  <path class="arm" d="M0,0 H{radius}" stroke-width={@timber * 0.9}/>
+  <circle class="axle" r={@timber * 1.4}/>
+}
+
+fn spokes(radius: F64) -> Text {
+  count = if radius > 90.0 { 12 } else if radius > 25.0 { 8 } else { 6 }
+  ends = List.filled_by(count, index => Vector.polar(radius, 2.0 * pi * F64(index) / F64(count)))
+  ends.map(end => svg.line([Vector {}, end])).join("")
+}
