@@ -14,7 +14,7 @@
   --dark-wood: light-dark(#6b4220, #f0cf9c);
 }
 
-body { background: var(--paper) }
+html, body { background: var(--paper) }
 
 main {
   display: grid;
@@ -27,13 +27,13 @@ main {
   padding: 1rem 1.5rem;
 }
 
-main > header { grid-column: 1 / -1; display: flex; align-items: center; justify-content: space-between; gap: 1rem }
+main > header { grid-column: 1 / -1; display: flex; flex-wrap: wrap; align-items: center; justify-content: space-between; gap: 0.5rem 1rem }
 h1 { font-size: clamp(1.35rem, 4vw, 2rem); line-height: 1.15 }
 
 .panel { display: grid; gap: 1.1rem; counter-reset: step }
 .panel section { display: grid; gap: 0.45rem }
-.panel p { font-size: 0.85rem; line-height: 1.4 }
-.panel h2 { font-size: 1.05rem }
+.panel p { margin: 0; font-size: 0.85rem; line-height: 1.4 }
+.panel h2 { margin: 0; font-size: 1.05rem }
 .panel h2::before { counter-increment: step; content: counter(step) ". "; color: var(--wood) }
 
 .tile {

@@ -1,7 +1,7 @@
 import ./views/gallery { Gallery }
+import ./views/scene { Scene }
 import ./views/toolbar { Toolbar }
 import ./views/tuner { Tuner }
-import ./views/wall { Wall }
 
 view Page() {
   <main>
@@ -12,7 +12,7 @@ view Page() {
       </hgroup>
       <Toolbar/>
     </header>
-    <Wall/>
+    <Scene/>
     <div class="panel">
       <Gallery/>
       <Tuner/>
