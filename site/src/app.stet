@@ -1,10 +1,12 @@
+import widgets/toasts
+import ./state/hand
 import ./views/gallery { Gallery }
 import ./views/scene { Scene }
 import ./views/toolbar { Toolbar }
 import ./views/tuner { Tuner }
 
 view Page() {
-  <main>
+  <main on.keydown.escape={hand.cancel()}>
     <header>
       <hgroup>
         <h1>"Wheels on the Well Wheel"</h1>
@@ -17,5 +19,6 @@ view Page() {
       <Gallery/>
       <Tuner/>
     </div>
+    <toasts.ToastList/>
   </main>
 }

@@ -47,3 +47,22 @@ pub fn position(tab: BrowserTab, selector: Str) -> Vector {
   found = numbers(attribute(tab, selector, "transform"))
   Vector(found[0], found[1])
 }
+
+// Presses at the first corner and drags through the rest, without letting go.
+pub fn trace_out(tab: BrowserTab, corners: [(Int, Int)]) {
+  for index, (x, y) in corners {
+    tab.point_at(css(".wall"), F64(x), F64(y))
+    if index == 0 { tab.pointer_down() }
+  }
+}
+
+pub fn draw(tab: BrowserTab, corners: [(Int, Int)]) {
+  trace_out(tab, corners)
+  tab.pointer_up()
+}
+
+pub fn doodle_path(tab: BrowserTab) -> Text { attribute(tab, ".doodle", "d") }
+
+pub const triangle = [(100, 100), (500, 150), (250, 450)]
+pub const triangle_path = "M100,100 500,150 250,450Z"
+pub const square_path = "M120,120 520,120 520,520 120,520Z"

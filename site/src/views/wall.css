@@ -1,4 +1,16 @@
-.wall { display: block; width: 100%; fill: none; stroke-linecap: round; stroke-linejoin: round }
+.wall {
+  display: block;
+  width: 100%;
+  fill: none;
+  stroke-linecap: round;
+  stroke-linejoin: round;
+  cursor: crosshair;
+  touch-action: none;
+}
+
 .doodle { stroke: var(--charcoal); stroke-width: 1.6px; opacity: 0.55 }
 .picture, .paint { stroke: var(--paint); stroke-width: 5px }
 .picture { stroke-opacity: 0.2 }
+.sketch { stroke: var(--charcoal); stroke-width: 4px }
+.closing { stroke: var(--charcoal); stroke-width: 2px; stroke-dasharray: 2 9 }
+.home { stroke: var(--paint); stroke-width: 2.5px }

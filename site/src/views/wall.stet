@@ -1,18 +1,33 @@
 // The whitewashed wall, with the doodle and the machine's picture of it.
 import ../rules/chain
 import ../rules/doodle { wall_size }
+import ../rules/stroke { Stroke }
 import ../rules/wheel { lap }
+import ../state/hand
 import ../state/studio
 import ../state/walk
 import ./svg
 import ./wheels { Chain }
 
 pub view Wall() {
-  <svg class="wall" viewBox="0 0 {wall_size} {wall_size}" role="img" aria-label="The wall">
-    <path class="doodle" d={svg.ring(studio.drawn.corners)}/>
-    <Picture/>
-    <Chain/>
+  <svg
+    class="wall"
+    viewBox="0 0 {wall_size} {wall_size}"
+    role="img"
+    aria-label="The wall, where you draw and the wheels paint"
+    on.pointerdown={hand.put_down(event)}
+    on.pointermove={hand.move(event)}
+    on.pointerup={hand.lift(event)}
+    on.pointercancel={hand.cancel()}
+  >
+    if hand.sketch is some(line) { <Sketch line={line}/> } else { <Mural/> }
   </svg>
+}
+
+view Mural() {
+  <path class="doodle" d={svg.ring(studio.drawn.corners)}/>
+  <Picture/>
+  <Chain/>
 }
 
 // The whole picture shows faintly, and is painted in as far as the brush has been.
@@ -28,4 +43,11 @@ view Picture() {
 
   <path class="picture" d={@line}/>
   <path class="paint" d={@line} stroke-dasharray={@dashes}/>
+}
+
+// The dashes show how the loop will be closed if the line ends here.
+view Sketch(line: Stroke) {
+  <path class="closing" d={svg.line([line.end(), line.start()])}/>
+  <path class="sketch" d={svg.line(line.points)}/>
+  <circle class="home" r="12" transform={svg.translate(line.start())}/>
 }

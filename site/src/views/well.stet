@@ -2,6 +2,7 @@
 // whose shaft turns the well wheel once a lap, and a rope runs from that to the chain's hub.
 import ../rules/vector { Vector }
 import ../rules/wheel { turned }
+import ../state/hand
 import ../state/layout
 import ../state/studio
 import ../state/walk
@@ -29,7 +30,9 @@ pub view Well() {
     <Gearing/>
     if not @is_donkey_behind { <HarnessedDonkey/> }
   </g>
-  <Rope from={@foot + well_wheel * @scale} to={studio.rig.hub()}/>
+  if hand.sketch is none {
+    <Rope from={@foot + well_wheel * @scale} to={studio.rig.hub()}/>
+  }
 }
 
 view HarnessedDonkey() {

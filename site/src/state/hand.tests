@@ -1,0 +1,58 @@
+import test_tabs { css }
+import ../reading {
+  doodle_path, draw, open_square, path, square_path, trace_out, triangle, triangle_path,
+}
+
+with test_tabs
+
+test "an open line is closed, and the wheels retrace it" {
+  tab = open_square()
+  trace_out(tab, triangle)
+  expect path(tab, ".sketch").size == 3 and tab.count(css(".wheel")) == 0
+  tab.pointer_up()
+  expect doodle_path(tab) == triangle_path
+
+  // The tolerance is 5% of a span of 400.
+  picture = path(tab, ".picture")
+  for corner in path(tab, ".doodle") {
+    expect picture.any(point => point.distance_to(corner) <= 20.0)
+  }
+}
+
+test "a line that runs off the wall keeps to its edge" {
+  tab = open_square()
+  draw(tab, [(100, 100), (-80, 300), (300, 300)])
+  expect doodle_path(tab) == "M100,100 0,300 300,300Z"
+}
+
+test "a speck is refused with a word, and the doodle stays" {
+  tab = open_square()
+  draw(tab, [(20, 20), (45, 30)])
+  expect tab.is_visible("That’s too small for the wheels. Try drawing it bigger.")
+  expect doodle_path(tab) == square_path
+}
+
+test "Escape abandons a line" {
+  tab = open_square()
+  trace_out(tab, triangle)
+  tab.press("escape")
+  tab.pointer_up()
+  expect doodle_path(tab) == square_path
+}
+
+test "an interrupted touch changes nothing, and a second finger is ignored" {
+  tab = open_square()
+  wall = css(".wall")
+  tab.finger_down(wall, 100.0, 100.0)
+  tab.finger_move(wall, 400.0, 400.0)
+  tab.cancel_touch()
+  expect doodle_path(tab) == square_path
+
+  tab.finger_down(wall, 100.0, 100.0)
+  tab.finger_down(wall, 300.0, 500.0, finger: 2)
+  tab.finger_move(wall, 500.0, 500.0, finger: 2)
+  tab.finger_up(finger: 2)
+  tab.finger_move(wall, 400.0, 100.0)
+  tab.finger_up()
+  expect path(tab, ".doodle").all(corner => corner.y == 100.0)
+}
