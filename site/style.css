@@ -12,6 +12,7 @@
   --paint: light-dark(#2451a6, #8fc0ff);
   --wood: light-dark(#9a6733, #d2a468);
   --dark-wood: light-dark(#6b4220, #f0cf9c);
+  --jam: light-dark(#c8321e, #ff7d68);
 }
 
 html, body { background: var(--paper) }
@@ -19,7 +20,9 @@ html, body { background: var(--paper) }
 main {
   display: grid;
   grid-template-columns: minmax(0, 1fr) 21rem;
-  gap: 0.9rem 1.5rem;
+  grid-template-rows: auto auto 1fr;
+  grid-template-areas: "header header" "scene panel" "rack panel";
+  gap: 0.7rem 1.5rem;
   align-items: start;
   /* The scene grows with the width, so this keeps all of it in a short window. */
   max-width: max(62rem, 155dvh + 3rem);
@@ -27,10 +30,10 @@ main {
   padding: 1rem 1.5rem;
 }
 
-main > header { grid-column: 1 / -1; display: flex; flex-wrap: wrap; align-items: center; justify-content: space-between; gap: 0.5rem 1rem }
+main > header { grid-area: header; display: flex; flex-wrap: wrap; align-items: center; justify-content: space-between; gap: 0.5rem 1rem }
 h1 { font-size: clamp(1.35rem, 4vw, 2rem); line-height: 1.15 }
 
-.panel { display: grid; gap: 1.1rem; counter-reset: step }
+.panel { grid-area: panel; display: grid; gap: 1.1rem; counter-reset: step }
 .panel section { display: grid; gap: 0.45rem }
 .panel p { margin: 0; font-size: 0.85rem; line-height: 1.4 }
 .panel h2 { margin: 0; font-size: 1.05rem }
@@ -49,6 +52,8 @@ h1 { font-size: clamp(1.35rem, 4vw, 2rem); line-height: 1.15 }
 
 .tile:hover { border-color: var(--wood) }
 
+.jammed { --wood: var(--jam); --dark-wood: var(--jam); --rule: var(--jam); color: var(--jam) }
+
 @media (max-width: 60rem) {
-  main { grid-template-columns: minmax(0, 1fr); padding: 0.75rem }
+  main { grid-template-columns: minmax(0, 1fr); grid-template-areas: "header" "scene" "rack" "panel"; padding: 0.75rem }
 }

@@ -1,6 +1,8 @@
 import widgets/toasts
 import ./state/hand
 import ./views/gallery { Gallery }
+import ./views/jams { Jams }
+import ./views/rack { Rack }
 import ./views/scene { Scene }
 import ./views/toolbar { Toolbar }
 import ./views/tuner { Tuner }
@@ -15,9 +17,11 @@ view Page() {
       <Toolbar/>
     </header>
     <Scene/>
+    <Rack/>
     <div class="panel">
       <Gallery/>
       <Tuner/>
+      <Jams/>
     </div>
     <toasts.ToastList/>
   </main>

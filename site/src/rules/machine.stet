@@ -26,6 +26,15 @@ pub fn Machine.count(self) -> Size { @jams.size }
 pub fn Machine.hub(self) -> Vector { @fit.target.hub }
 pub fn Machine.is_jammed(self, index: Size) -> Bool { @jams[index] is not none }
 
+pub fn Machine.jammed(self) -> List<Size> {
+  var found = List<Size>()
+  for index, jam in @jams {
+    if jam is not none { found.push(index) }
+  }
+
+  found
+}
+
 // The mounted wheels, as they turn now.
 pub fn Machine.wheels(self) -> List<Wheel> {
   claim result.size == @count()

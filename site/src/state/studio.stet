@@ -12,6 +12,10 @@ const first_tolerance = 200
 pub var drawn = Preset.cat.doodle()
 pub var rig = Machine(Fit(@drawn), first_tolerance)
 
+// The wheel whose button the pointer is on.
+pub var pointed_out: Size? = none
+
+pub live jammed = @rig.jammed()
 pub live wheels = @rig.wheels()
 pub live picture = @rig.picture()
 pub live axles = chain.axles(@rig.hub(), @wheels, walk.tick)
@@ -24,3 +28,10 @@ pub fn mount(next: Doodle) {
 }
 
 pub fn set_tolerance(limit: Stray) { @rig.set_tolerance(limit) }
+pub fn point_out(index: Size?) { @pointed_out = index }
+pub fn free_all() { @rig = Machine(@rig.fit, @rig.tolerance) }
+
+// The slider may have taken the wheel off while a finger was still on it.
+pub fn toggle(index: Size) {
+  if index < @rig.count() { @rig.toggle(index, walk.tick) }
+}

@@ -18,6 +18,7 @@ pub view Wall() {
     on.pointerdown={hand.put_down(event)}
     on.pointermove={hand.move(event)}
     on.pointerup={hand.lift(event)}
+    on.pointerleave={hand.leave()}
     on.pointercancel={hand.cancel()}
   >
     if hand.sketch is some(line) { <Sketch line={line}/> } else { <Mural/> }

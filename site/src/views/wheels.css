@@ -3,3 +3,5 @@
 .arm { stroke: var(--dark-wood) }
 .axle { fill: var(--dark-wood) }
 .brush { fill: var(--paint); stroke: var(--plaster); stroke-width: 2px }
+.lit .rim, .jammed .rim { stroke-opacity: 1; fill-opacity: 0.14 }
+.wedge { stroke: var(--jam) }

@@ -1,6 +1,7 @@
 // The chain of wheels, as it stands at this moment.
 import math { pi }
 import ../rules/vector { Vector }
+import ../state/hand
 import ../state/studio
 import ../state/walk
 import ./svg
@@ -10,11 +11,18 @@ const smallest_drawn = 0.6
 
 pub view Chain() {
   live drawn_count = studio.wheels.count(it => it.radius >= smallest_drawn)
+  live lit = if hand.hovered_wheel is none { studio.pointed_out } else { hand.hovered_wheel }
 
   <g class="chain">
     for index in 0..@drawn_count {
-      <g class="wheel" transform={placement(index)}>
+      <g
+        class="wheel"
+        class.jammed={studio.rig.is_jammed(index)}
+        class.lit={@lit == index}
+        transform={placement(index)}
+      >
         <Cartwheel radius={studio.wheels[index].radius}/>
+        if studio.rig.is_jammed(index) { <Wedge radius={studio.wheels[index].radius}/> }
       </g>
     }
   </g>
@@ -33,6 +41,16 @@ pub view Cartwheel(radius: F64) {
   <path class="spokes" d={spokes(radius)} stroke-width={@timber * 0.5}/>
   <path class="arm" d="M0,0 H{radius}" stroke-width={@timber * 0.9}/>
   <circle class="axle" r={@timber * 1.4}/>
+}
+
+// Two crossed sticks through the spokes, which are big enough to find on the smallest wheel.
+view Wedge(radius: F64) {
+  <path
+    class="wedge"
+    d="M-1-1L1 1M-1 1L1-1"
+    stroke-width="0.45"
+    transform="scale({(radius * 0.3).clamp(4.0, 14.0)})"
+  />
 }
 
 fn spokes(radius: F64) -> Text {

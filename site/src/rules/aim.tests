@@ -1,0 +1,17 @@
+fn aimed_at(x: F64, y: F64) -> Size? {
+  wheels = [
+    Wheel { turns: 1, radius: 100.0, phase: 0.0 },
+    Wheel { turns: 2, radius: 40.0, phase: 0.0 },
+  ]
+  wheel_at(Vector(x, y), wheels, [Vector {}, Vector(100.0, 0.0)], 5.0)
+}
+
+test "inside two wheels, a tap means the smaller" {
+  expect aimed_at(10.0, 0.0) == 0 and aimed_at(80.0, 0.0) == 1
+}
+
+test "a rim can be tapped from just outside, or through another wheel" {
+  expect aimed_at(57.0, 0.0) == 1 and aimed_at(98.0, 15.0) == 0
+}
+
+test "a tap on bare wall means no wheel" { expect aimed_at(0.0, 106.0) is none }

@@ -1,0 +1,93 @@
+import test_tabs { css, wait }
+import ../reading {
+  axle, degrees, doodle_path, draw, is_circle, open_square, path, position, slide_to, square_path,
+  triangle,
+}
+import ../rules/vector { Vector }
+
+with test_tabs
+
+const second = "Wheel 2, 3 turns counterclockwise"
+const third = "Wheel 3, 5 turns clockwise"
+
+test "the rack lists the wheels, largest first" {
+  expect open_square().texts(css(".pegs button")) == ["1 ↻", "3 ↺", "5 ↻"]
+}
+
+test "a tap on the wall jams a wheel, and a second tap restores the picture" {
+  tab = open_square()
+  tab.click("Rest")
+  earlier = path(tab, ".picture")
+  brush = position(tab, ".brush")
+
+  // The second wheel's axle is at (158, 158), and the hand wobbles a little.
+  draw(tab, [(172, 172), (176, 175)])
+  expect tab.texts(css(".pegs [aria-pressed=true]")) == ["3 ↺"]
+  expect path(tab, ".picture") != earlier and position(tab, ".brush") == brush
+  expect doodle_path(tab) == square_path
+
+  draw(tab, [(172, 172)])
+  expect path(tab, ".picture") == earlier
+}
+
+test "a tap on bare wall jams nothing, and nor does a right click" {
+  tab = open_square()
+  draw(tab, [(620, 620)])
+  tab.point_at(css(".wall"), 320.0, 400.0)
+  tab.right_click(css(".wall"))
+  expect tab.count(css(".jammed")) == 0
+}
+
+test "a jammed wheel holds its angle, and is back in step once it's freed" {
+  tab = open_square()
+  slide_to(tab, 1000)
+  earlier = path(tab, ".picture")
+  wait(500ms)
+  tab.click(second)
+  held = degrees(tab, 2)
+  wait(1s)
+  expect degrees(tab, 2) == held
+
+  // Only the first wheel turns, so the brush draws its circle, moved by the stuck arm.
+  middle = axle(tab, 1) + Vector.polar(25.48, held.to_radians())
+  expect is_circle(path(tab, ".picture"), middle, 229.27)
+
+  tab.click("Free the wheel")
+  expect path(tab, ".picture") == earlier
+}
+
+test "several wheels are freed at once" {
+  tab = open_square()
+  earlier = path(tab, ".picture")
+  tab.click(second)
+  tab.click(third)
+  expect tab.count(css(".wheel.jammed")) == 2
+  tab.click("Free them all")
+  expect path(tab, ".picture") == earlier
+}
+
+test "a jam goes with its wheel, and with its doodle" {
+  tab = open_square()
+  tab.click(second)
+  tab.click(third)
+  slide_to(tab, 1000)
+  slide_to(tab, 500)
+  expect tab.texts(css(".pegs [aria-pressed=true]")) == ["3 ↺"]
+  draw(tab, triangle)
+  expect tab.count(css(".jammed")) == 0
+}
+
+test "the keyboard moves along the rack, and jams" {
+  tab = open_square()
+  tab.press_in(second, "right")
+  tab.press("enter")
+  expect tab.texts(css(".pegs [aria-pressed=true]")) == ["5 ↻"]
+}
+
+test "a wheel lights up under the pointer, on the wall or in the rack" {
+  tab = open_square()
+  tab.hover(third)
+  expect tab.count(css(".wheel.lit:nth-child(3)")) == 1
+  tab.point_at(css(".wall"), 320.0, 400.0)
+  expect tab.count(css(".wheel.lit")) == 1 and tab.count(css(".wheel.lit:nth-child(1)")) == 1
+}
