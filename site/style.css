@@ -12,6 +12,7 @@
   --paint: light-dark(#2451a6, #8fc0ff);
   --wood: light-dark(#9a6733, #d2a468);
   --dark-wood: light-dark(#6b4220, #f0cf9c);
+  --gold: light-dark(#eda313, #ffc94d);
   --jam: light-dark(#c8321e, #ff7d68);
 }
 

@@ -8,8 +8,8 @@ import ./rules/vector { Vector }
 // all of them start out pointing at the top left corner. At 5% it has three.
 pub fn open_square() -> BrowserTab {
   tab = open_tab("/")
-  tab.click("Square")
   slide_to(tab, 500)
+  tab.click("Square")
   tab
 }
 

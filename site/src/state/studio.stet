@@ -1,4 +1,5 @@
 // The doodle on the wall, and the machine that retraces it.
+import ../rules/bulges { Loss }
 import ../rules/chain
 import ../rules/doodle { Doodle }
 import ../rules/fit { Fit }
@@ -18,6 +19,7 @@ pub var pointed_out: Size? = none
 pub live jammed = @rig.jammed()
 pub live wheels = @rig.wheels()
 pub live picture = @rig.picture()
+pub live loss: Loss? = if @jammed.is_empty() { none } else { Loss(@rig) }
 pub live axles = chain.axles(@rig.hub(), @wheels, walk.tick)
 pub live brush = @axles[@wheels.size]
 
@@ -27,11 +29,17 @@ pub fn mount(next: Doodle) {
   walk.start_over()
 }
 
-pub fn set_tolerance(limit: Stray) { @rig.set_tolerance(limit) }
+pub fn set_tolerance(limit: Stray) {
+  @rig.set_tolerance(limit)
+  walk.end_first_lap()
+}
+
 pub fn point_out(index: Size?) { @pointed_out = index }
 pub fn free_all() { @rig = Machine(@rig.fit, @rig.tolerance) }
 
 // The slider may have taken the wheel off while a finger was still on it.
 pub fn toggle(index: Size) {
-  if index < @rig.count() { @rig.toggle(index, walk.tick) }
+  if index >= @rig.count() { return }
+  @rig.toggle(index, walk.tick)
+  walk.end_first_lap()
 }

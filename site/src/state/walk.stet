@@ -26,6 +26,9 @@ pub fn start_over() {
   @is_first_lap = @pace != :rest
 }
 
+// Someone who changes the machine wants to see all of what that did.
+pub fn end_first_lap() { @is_first_lap = false }
+
 task keep_walking {
   run while @pace != :rest
 

@@ -91,3 +91,26 @@ test "a wheel lights up under the pointer, on the wall or in the rack" {
   tab.point_at(css(".wall"), 320.0, 400.0)
   expect tab.count(css(".wheel.lit")) == 1 and tab.count(css(".wheel.lit:nth-child(1)")) == 1
 }
+
+test "a jam shows the wheel's bulges in gold, on the earlier picture" {
+  tab = open_square()
+  earlier = path(tab, ".picture")
+  tab.click(second)
+  expect tab.count(css(".bulge")) == 4 and path(tab, ".earlier") == earlier
+  expect tab.has_text(css(".verdict"), "Unjammed, the brush strays by 4.74%")
+  expect tab.texts(css(".report")) == [
+    "Wheel 2 is jammed. With 3 turns counterclockwise in each lap, it pushed out the 4 bulges in gold.",
+  ]
+
+  tab.click(second)
+  expect tab.count(css(".bulge, .earlier")) == 0
+}
+
+test "with every wheel jammed, the brush stands still and the whole outline is gold" {
+  tab = open_square()
+  for label in ["Wheel 1, 1 turn clockwise", second, third] { tab.click(label) }
+  brush = position(tab, ".brush")
+  expect path(tab, ".picture").all(point => point == brush)
+  expect tab.texts(css(".report"))
+    == ["3 wheels are jammed. Together, they pushed out the whole outline in gold."]
+}

@@ -31,7 +31,8 @@ pub view Tuner() {
 }
 
 fn verdict(strays: [tolerance.Stray], count: Size) -> Text {
-  achieved = "The brush strays by {percent(strays[count])} of the doodle’s size."
+  subject = if studio.jammed.is_empty() { "The brush" } else { "Unjammed, the brush" }
+  achieved = "{subject} strays by {percent(strays[count])} of the doodle’s size."
   if count <= 1 { return achieved }
   "{achieved} With one wheel fewer, it would stray by {percent(strays[count - 1])}."
 }

@@ -1,4 +1,5 @@
 // The whitewashed wall, with the doodle and the machine's picture of it.
+import ../rules/bulges { Loss }
 import ../rules/chain
 import ../rules/doodle { wall_size }
 import ../rules/stroke { Stroke }
@@ -26,7 +27,8 @@ pub view Wall() {
 }
 
 view Mural() {
-  <path class="doodle" d={svg.ring(studio.drawn.corners)}/>
+  if studio.loss is some(loss) { <Bulges loss={loss}/> }
+  <path class="doodle" class.faint={studio.loss is not none} d={svg.ring(studio.drawn.corners)}/>
   <Picture/>
   <Chain/>
 }
@@ -51,4 +53,14 @@ view Sketch(line: Stroke) {
   <path class="closing" d={svg.line([line.end(), line.start()])}/>
   <path class="sketch" d={svg.line(line.points)}/>
   <circle class="home" r="12" transform={svg.translate(line.start())}/>
+}
+
+view Bulges(loss: Loss) {
+  <mask id="outside-core" maskUnits="userSpaceOnUse">
+    <rect width={wall_size} height={wall_size} fill="white"/>
+    <path d={svg.ring(loss.core)} fill="black"/>
+  </mask>
+  <path class="bulge-fill" d={svg.ring(loss.whole)} mask="url(#outside-core)"/>
+  <path class="earlier" d={svg.line(loss.whole)}/>
+  for index, bulge in loss.bulges key index { <path class="bulge" d={svg.line(bulge)}/> }
 }

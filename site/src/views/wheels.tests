@@ -1,5 +1,5 @@
 import test_tabs { css, open_blank_tab, wait }
-import ../reading { attribute, axle, degrees, numbers, open_square, position }
+import ../reading { attribute, axle, degrees, numbers, open_square, position, slide_to }
 
 with test_tabs
 
@@ -47,6 +47,12 @@ test "the paint follows the brush on the first lap, and then stays" {
   dashes = numbers(attribute(tab, ".paint", "stroke-dasharray"))
   expect (dashes[0] / dashes[1]).is_near(0.25, 0.02)
   wait(10s)
+  expect attribute(tab, ".paint", "stroke-dasharray") == "none"
+}
+
+test "moving the slider or jamming a wheel paints the whole picture at once" {
+  tab = open_square()
+  if each(true, false) { slide_to(tab, 1000) } else { tab.click("Wheel 1, 1 turn clockwise") }
   expect attribute(tab, ".paint", "stroke-dasharray") == "none"
 }
 
