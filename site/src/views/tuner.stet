@@ -1,6 +1,7 @@
 // The tolerance slider, and what it comes to in wheels.
 import ../rules/tolerance { percent, stops }
 import ../state/studio
+import ./chart { Chart }
 
 pub view Tuner() {
   live limit = studio.rig.tolerance
@@ -26,6 +27,7 @@ pub view Tuner() {
       />
       "Fine"
     </div>
+    <Chart/>
     <p class="verdict muted">{verdict(studio.rig.fit.strays, @count)}</p>
   </section>
 }

@@ -1,0 +1,14 @@
+import test_tabs { css }
+import ../reading { attribute, numbers, open_square }
+
+test "the chosen bar is the first that's under the tolerance" with test_tabs {
+  tab = open_square()
+  expect tab.count(css(".bar")) == 12 and tab.count(css(".too-few")) == 2
+
+  // These are the levels of 7.03%, 5% and 4.74%.
+  expect numbers(attribute(tab, ".bar:nth-of-type(2)", "y"))[0].is_near(40.59, 0.01)
+  expect numbers(attribute(tab, ".threshold", "d"))[1].is_near(45.03, 0.01)
+  expect numbers(attribute(tab, ".chosen", "y"))[0].is_near(45.73, 0.01)
+}
+
+expect bars_for(11, 511) == 12 and bars_for(12, 511) == 24 and bars_for(511, 511) == 511
