@@ -5,6 +5,7 @@ import ../rules/aim
 import ../rules/doodle { Doodle, wall_size }
 import ../rules/stroke { Stroke }
 import ../rules/vector { Vector }
+import ./address
 import ./studio
 
 // How near to a rim a tap has to be.
@@ -58,7 +59,7 @@ pub fn leave() { @hover = none }
 
 fn finish(line: Stroke) {
   match Doodle.of(line.points) {
-    some(drawn) => studio.mount(drawn)
+    some(drawn) => address.go_to(drawn)
     none => toasts.show("That’s too small for the wheels. Try drawing it bigger.")
   }
 }

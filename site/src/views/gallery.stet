@@ -1,6 +1,7 @@
 // The row of doodles to choose from.
 import ../rules/doodle { Doodle, wall_size }
 import ../rules/presets { Preset }
+import ../state/address
 import ../state/studio
 import ./svg
 
@@ -12,12 +13,13 @@ pub view Gallery() {
       for preset in Preset.all {
         <Thumbnail label={preset.label} shown={preset.doodle()}/>
       }
+      if address.own is some(own) { <Thumbnail label="Yours" shown={own}/> }
     </div>
   </section>
 }
 
 view Thumbnail(label: Str, shown: Doodle) {
-  <button class="plain tile" aria-pressed={shown == studio.drawn} on.click={studio.mount(shown)}>
+  <button class="plain tile" aria-pressed={shown == studio.drawn} on.click={address.go_to(shown)}>
     <svg viewBox="0 0 {wall_size} {wall_size}" aria-hidden="true">
       <path d={svg.ring(shown.corners)}/>
     </svg>

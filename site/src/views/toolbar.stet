@@ -1,3 +1,5 @@
+import icons { Icon }
+import ../state/address
 import ../state/walk { Pace }
 
 pub view Toolbar() {
@@ -9,5 +11,8 @@ pub view Toolbar() {
         </button>
       }
     </div>
+    <button class="ghost" aria-label="Copy link" on.click={address.copy_link()}>
+      <Icon name={icons.link}/><span class="wide-only">"Copy link"</span>
+    </button>
   </div>
 }

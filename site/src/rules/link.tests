@@ -1,0 +1,18 @@
+import ./shapes { scribble }
+
+test "a doodle reads back from its link" (corners: List<(u8, u8)>) {
+  drawn = scribble(corners) else return
+  expect decode(encode(drawn)) == drawn
+}
+
+test "a preset's link is its name" {
+  for preset in Preset.all {
+    expect encode(preset.doodle()) == preset.name and decode(preset.name) == preset.doodle()
+  }
+}
+
+test "a link that's garbled, cut short, a dot or longer than any stroke is refused" {
+  expect decode("AAAAAABkAGQ")?.corners == [Vector(0.0, 0.0), Vector(100.0, 100.0)]
+  expect decode(each("dog!", "AAAAAABk", "AAAAAAAAAAA")) is none
+  expect decode("AAAAAABkAGQAAAAA".repeat(700)) is none
+}

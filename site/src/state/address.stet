@@ -1,0 +1,38 @@
+// The address holds the doodle. So a reload keeps it, Back brings back the one before, and a link
+// shares it. Browsers don't send what follows the # to any server.
+import browser
+import router
+import widgets/toasts
+import ../rules/doodle { Doodle }
+import ../rules/link
+import ../rules/presets { Preset }
+import ./studio
+
+// The latest doodle that wasn't a preset.
+pub var own: Doodle? = none
+
+pub fn go_to(drawn: Doodle) {
+  if drawn != studio.drawn { router.step("#{link.encode(drawn)}") }
+}
+
+task follow_address {
+  restart on router.fragment()
+
+  drawn = link.decode(router.fragment()) else {
+    toasts.show("The doodle in that link couldn’t be read.", kind: :warning)
+    return
+  }
+
+  if Preset.all.all(preset => preset.doodle() != drawn) { @own = drawn }
+  if drawn != studio.drawn { studio.mount(drawn) }
+}
+
+pub action copy_link() {
+  skip if running
+
+  if await Clipboard.write("{window.origin}{router.url}") {
+    toasts.show("Copied a link to this doodle.", kind: :success)
+  } else {
+    toasts.show("The link couldn’t be copied, but it’s the one in the address bar.", kind: :warning)
+  }
+}

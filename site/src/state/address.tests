@@ -1,0 +1,37 @@
+import test_tabs { css, open_tab }
+import ../reading { doodle_path, draw, open_square, square_path, triangle, triangle_path }
+
+with test_tabs
+
+test "a reload keeps the doodle, and Back brings back the one before" {
+  tab = open_square()
+  draw(tab, triangle)
+  tab.reload()
+  expect doodle_path(tab) == triangle_path
+  tab.back()
+  expect doodle_path(tab) == square_path
+}
+
+test "your own doodle waits in the gallery while you try a preset" {
+  tab = open_square()
+  expect not tab.is_visible("Yours")
+  draw(tab, triangle)
+  tab.click("Star")
+  tab.click("Yours")
+  expect doodle_path(tab) == triangle_path
+}
+
+test "a friend who opens the link sees the same doodle" {
+  tab = open_square()
+  draw(tab, triangle)
+  tab.click("Copy link")
+  copied = tab.copied() else panic("nothing was copied")
+  (_, some(fragment)) = copied.cut('#') else panic("the link has no doodle")
+  expect doodle_path(open_tab("/#{fragment}", browser: "friend")) == triangle_path
+}
+
+test "a broken link says so, and shows the cat" {
+  tab = open_tab("/#oops")
+  expect tab.is_visible("The doodle in that link couldn’t be read.")
+  expect tab.texts(css(".gallery [aria-pressed=true]")) == ["Cat"]
+}
