@@ -2,7 +2,9 @@
 import ./vector { Vector }
 import ./wheel { Wheel }
 
-// The nearest rim wins if it's within `reach`, and otherwise the smallest wheel around the point.
+// It's the smallest wheel around the point, unless a smaller one was missed by no more than
+// `reach`. A larger wheel's rim mustn't win, since that runs through the middle of the wheel that
+// it carries.
 pub fn wheel_at(point: Vector, wheels: [Wheel], axles: [Vector], reach: F64) -> Size? {
   require axles.size >= wheels.size
 
@@ -12,8 +14,7 @@ pub fn wheel_at(point: Vector, wheels: [Wheel], axles: [Vector], reach: F64) -> 
   gaps =
     List.filled_by(wheels.size, index => point.distance_to(axles[index]) - wheels[index].radius)
   nearest = try gaps.min_by(gap => gap.abs())
-  if nearest.abs() <= reach { return gaps.find(nearest) }
 
   // The wheels come largest first.
-  gaps.find_last_where(gap => gap < 0.0)
+  gaps.find_last_where(gap => gap < 0.0 or (gap == nearest and gap <= reach))
 }

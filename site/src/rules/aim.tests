@@ -10,8 +10,12 @@ test "inside two wheels, a tap means the smaller" {
   expect aimed_at(10.0, 0.0) == 0 and aimed_at(80.0, 0.0) == 1
 }
 
-test "a rim can be tapped from just outside, or through another wheel" {
-  expect aimed_at(57.0, 0.0) == 1 and aimed_at(98.0, 15.0) == 0
+test "a rim can be tapped from just outside" {
+  expect aimed_at(57.0, 0.0) == 1 and aimed_at(0.0, 104.0) == 0
+}
+
+test "a tap in the middle of a wheel doesn't mean the rim that it rides on" {
+  expect aimed_at(100.0, 0.0) == 1 and aimed_at(98.0, 15.0) == 1
 }
 
 test "a tap on bare wall means no wheel" { expect aimed_at(0.0, 106.0) is none }

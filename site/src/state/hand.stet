@@ -6,6 +6,7 @@ import ../rules/doodle { Doodle, wall_size }
 import ../rules/stroke { Stroke }
 import ../rules/vector { Vector }
 import ./address
+import ./lens
 import ./studio
 
 // How near to a rim a tap has to be.
@@ -29,7 +30,9 @@ pub live sketch: Stroke? = if @press is some(held) and not held.line.is_tap {
 
 fn on_wall(event: PointerEvent) -> Vector { Vector(event.x, event.y) * (wall_size / event.width) }
 
-fn wheel_at(point: Vector) -> Size? { aim.wheel_at(point, studio.wheels, studio.axles, reach) }
+fn wheel_at(point: Vector) -> Size? {
+  aim.wheel_at(lens.point_under(point), studio.wheels, studio.axles, reach / lens.zoom)
+}
 
 pub fn put_down(event: PointerEvent) {
   is_second_finger = @press is some(held) and held.pointer != event.id

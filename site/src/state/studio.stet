@@ -6,6 +6,7 @@ import ../rules/fit { Fit }
 import ../rules/machine { Machine }
 import ../rules/presets { Preset }
 import ../rules/tolerance { Stray }
+import ./lens
 import ./walk
 
 const first_tolerance = 200
@@ -26,6 +27,7 @@ pub live brush = @axles[@wheels.size]
 pub fn mount(next: Doodle) {
   @drawn = next
   @rig = Machine(Fit(next), @rig.tolerance)
+  lens.set_close(false)
   walk.start_over()
 }
 

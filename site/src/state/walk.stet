@@ -1,5 +1,6 @@
 // The donkey's walk, which is the page's only clock.
 import ../rules/wheel { Tick, lap }
+import ./lens
 
 pub table Pace | label: Str | laps_a_minute: F64 {
   rest         | "Rest"     | 0.0
@@ -37,8 +38,11 @@ task keep_walking {
     now = await Window.next_frame()
 
     // A hidden tab gets no frames, so a long gap counts as a short one.
-    advance(min(now - last_frame, 250.0) / 60_000.0 * @pace.laps_a_minute)
+    minutes = min(now - last_frame, 250.0) / 60_000.0
     last_frame = now
+
+    // A close-up is in slow motion, so that the brush is as easy to follow as before.
+    advance(minutes * @pace.laps_a_minute / lens.zoom)
   }
 }
 

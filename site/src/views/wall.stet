@@ -5,6 +5,7 @@ import ../rules/doodle { wall_size }
 import ../rules/stroke { Stroke }
 import ../rules/wheel { lap }
 import ../state/hand
+import ../state/lens
 import ../state/studio
 import ../state/walk
 import ./svg
@@ -22,7 +23,13 @@ pub view Wall() {
     on.pointerleave={hand.leave()}
     on.pointercancel={hand.cancel()}
   >
-    if hand.sketch is some(line) { <Sketch line={line}/> } else { <Mural/> }
+    if hand.sketch is some(line) {
+      <Sketch line={line}/>
+    } else {
+      <g class.close={lens.is_close} transform="{svg.translate(lens.shift)} scale({lens.zoom})">
+        <Mural/>
+      </g>
+    }
   </svg>
 }
 

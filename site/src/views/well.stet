@@ -4,6 +4,7 @@ import ../rules/vector { Vector }
 import ../rules/wheel { turned }
 import ../state/hand
 import ../state/layout
+import ../state/lens
 import ../state/studio
 import ../state/walk
 import ./donkey { Donkey, slant, track_radius }
@@ -30,7 +31,7 @@ pub view Well() {
     <Gearing/>
     if not @is_donkey_behind { <HarnessedDonkey/> }
   </g>
-  if hand.sketch is none {
+  if hand.sketch is none and not lens.is_close {
     <Rope from={@foot + well_wheel * @scale} to={studio.rig.hub()}/>
   }
 }

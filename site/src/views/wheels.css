@@ -2,6 +2,6 @@
 .spokes { stroke: var(--wood); stroke-opacity: 0.3 }
 .arm { stroke: var(--dark-wood) }
 .axle { fill: var(--dark-wood) }
-.brush { fill: var(--paint); stroke: var(--plaster); stroke-width: 2px }
+.brush { fill: var(--paint); stroke: var(--plaster); stroke-width: calc(2 * var(--hairline)) }
 .lit .rim, .jammed .rim { stroke-opacity: 1; fill-opacity: 0.14 }
 .wedge { stroke: var(--jam) }

@@ -2,6 +2,7 @@
 import math { pi }
 import ../rules/vector { Vector }
 import ../state/hand
+import ../state/lens
 import ../state/studio
 import ../state/walk
 import ./svg
@@ -10,7 +11,7 @@ import ./svg
 const smallest_drawn = 0.6
 
 pub view Chain() {
-  live drawn_count = studio.wheels.count(it => it.radius >= smallest_drawn)
+  live drawn_count = studio.wheels.count(it => it.radius * lens.zoom >= smallest_drawn)
   live lit = if hand.hovered_wheel is none { studio.pointed_out } else { hand.hovered_wheel }
 
   <g class="chain">
@@ -26,7 +27,11 @@ pub view Chain() {
       </g>
     }
   </g>
-  <circle class="brush" r="5.5" transform={svg.translate(studio.brush)}/>
+  <circle
+    class="brush"
+    r={if lens.is_close { 1.5 } else { 5.5 }}
+    transform={svg.translate(studio.brush)}
+  />
 }
 
 fn placement(index: Size) -> Text {
@@ -49,7 +54,7 @@ view Wedge(radius: F64) {
     class="wedge"
     d="M-1-1L1 1M-1 1L1-1"
     stroke-width="0.45"
-    transform="scale({(radius * 0.3).clamp(4.0, 14.0)})"
+    transform="scale({(radius * 0.3).clamp(4.0 / lens.zoom, 14.0)})"
   />
 }
 

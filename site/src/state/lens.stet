@@ -1,0 +1,15 @@
+// The close-up, which follows the brush so that the smallest wheels can be seen and tapped.
+import ../rules/doodle { wall_size }
+import ../rules/vector { Vector }
+import ./studio
+
+const middle = Vector(wall_size / 2.0, wall_size / 2.0)
+
+pub var is_close = false
+
+// A point of the picture shows at `point * zoom + shift`.
+pub live zoom = if @is_close { 5.0 } else { 1.0 }
+pub live shift = if @is_close { middle - studio.brush * @zoom } else { Vector {} }
+
+pub fn set_close(wanted: Bool) { @is_close = wanted }
+pub fn point_under(shown: Vector) -> Vector { (shown - @shift) / @zoom }

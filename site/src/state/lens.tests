@@ -1,0 +1,32 @@
+import test_tabs { css, wait }
+import ../reading { degrees, doodle_path, draw, open_square, triangle, triangle_path }
+
+with test_tabs
+
+test "in a close-up, a tap jams the wheel that shows under it" {
+  tab = open_square()
+  tab.click("Rest")
+  tab.click("Close-up")
+
+  // The brush is in the middle, so the third wheel's axle is 5 × 9.17 down the diagonal from there.
+  draw(tab, [(352, 352)])
+  expect tab.texts(css(".pegs [aria-pressed=true]")) == ["5 ↻"]
+
+  (wall, brush) = (tab.bounding_box(css(".wall")), tab.bounding_box(css(".brush")))
+  expect (brush.x + brush.width / 2.0).is_near(wall.x + wall.width / 2.0, 1.0)
+}
+
+test "a close-up is in slow motion" {
+  tab = open_square()
+  tab.click("Close-up")
+  wait(1s)
+  expect degrees(tab, 1).is_near(225.0 + 30.0 / 5.0, 1.0)
+}
+
+test "drawing during a close-up uses the whole wall, and ends it" {
+  tab = open_square()
+  tab.click("Close-up")
+  draw(tab, triangle)
+  expect doodle_path(tab) == triangle_path
+  expect tab.attribute("Close-up", "aria-pressed") == "false"
+}
