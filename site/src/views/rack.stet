@@ -6,6 +6,9 @@ import ./svg
 import ./wheels { Cartwheel }
 import ./words
 
+// Turning hundreds of icons that are scrolled out of sight would slow every frame.
+const turning_icons = 40
+
 pub view Rack() {
   // The rack is one stop for the Tab key, and the arrows move along it.
   var last_focused: Size = 0
@@ -35,6 +38,7 @@ pub view Rack() {
 
 view Peg(index: Size, is_jammed: Bool, ...button) {
   live free = studio.rig.fit.wheels[index]
+  live angle = studio.wheels[index].angle(if index < turning_icons { walk.tick } else { 0 })
 
   // To scale, most of the wheels would be specks.
   live radius = 6.0 + 16.0 * (@free.radius / studio.wheels[0].radius).sqrt()
@@ -51,7 +55,7 @@ view Peg(index: Size, is_jammed: Bool, ...button) {
     on.pointerleave={studio.point_out(none)}
   >
     <svg viewBox="-24 -24 48 48" aria-hidden="true">
-      <g transform={svg.rotate(studio.wheels[index].angle(walk.tick))}>
+      <g transform={svg.rotate(@angle)}>
         <Cartwheel radius={@radius}/>
       </g>
     </svg>
