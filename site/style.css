@@ -57,4 +57,8 @@ h1 { font-size: clamp(1.35rem, 4vw, 2rem); line-height: 1.15 }
 
 @media (max-width: 60rem) {
   main { grid-template-columns: minmax(0, 1fr); grid-template-areas: "header" "scene" "rack" "panel"; padding: 0.75rem }
+
+  /* The slider has to be in sight of the wall, so the steps lose their order and their numbers. */
+  .tuner { order: -1 }
+  .panel h2::before { content: none }
 }

@@ -19,6 +19,13 @@ test "an open line is closed, and the wheels retrace it" {
   }
 }
 
+test "the wall invites a doodle until it has had one" {
+  tab = open_square()
+  expect tab.is_visible("Drag on the wall to draw your own")
+  draw(tab, triangle)
+  expect not tab.is_visible("Drag on the wall to draw your own")
+}
+
 test "a line that runs off the wall keeps to its edge" {
   tab = open_square()
   draw(tab, [(100, 100), (-80, 300), (300, 300)])

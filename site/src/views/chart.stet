@@ -50,6 +50,7 @@ pub view Chart() {
     }
     <path class="threshold" d="M{left} {level(studio.rig.tolerance)}h{width}"/>
     <text x={left} y="109">"1 wheel"</text>
+    <text x={left + width / 2.0} y="109" text-anchor="middle">"how far each count strays"</text>
     <text x={left + width} y="109" text-anchor="end">"{@bars} wheels"</text>
   </svg>
 }

@@ -8,7 +8,7 @@ pub view Tuner() {
   live count = studio.rig.count()
   live stop: Int = stops.find(@limit) else panic("the tolerance is always one of the stops")
 
-  <section>
+  <section class="tuner">
     <h2>"Choose how close is close enough"</h2>
     <div class="reading">
       <output class="count">{@count.with_noun("wheel", "wheels")}</output>

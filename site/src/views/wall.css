@@ -16,6 +16,7 @@
 .doodle.faint { stroke-opacity: 0.15 }
 .picture, .paint { stroke: var(--paint); stroke-width: calc(5 * var(--hairline)) }
 .picture { stroke-opacity: 0.2 }
+.invitation { fill: var(--charcoal); fill-opacity: 0.7; font: italic 24px var(--font-heading); text-anchor: middle }
 .sketch { stroke: var(--charcoal); stroke-width: 4px }
 .closing { stroke: var(--charcoal); stroke-width: 2px; stroke-dasharray: 2 9 }
 .home { stroke: var(--paint); stroke-width: 2.5px }

@@ -4,6 +4,7 @@ import ../rules/chain
 import ../rules/doodle { wall_size }
 import ../rules/stroke { Stroke }
 import ../rules/wheel { lap }
+import ../state/address
 import ../state/hand
 import ../state/lens
 import ../state/studio
@@ -29,6 +30,11 @@ pub view Wall() {
       <g class.close={lens.is_close} transform="{svg.translate(lens.shift)} scale({lens.zoom})">
         <Mural/>
       </g>
+      if address.own is none and not lens.is_close {
+        <text class="invitation" x={wall_size / 2.0} y="618">
+          "Drag on the wall to draw your own"
+        </text>
+      }
     }
   </svg>
 }

@@ -22,7 +22,7 @@ pub view Chain() {
         class.lit={@lit == index}
         transform={placement(index)}
       >
-        <Cartwheel radius={studio.wheels[index].radius}/>
+        <Cartwheel radius={studio.wheels[index].radius} zoom={lens.zoom}/>
         if studio.rig.is_jammed(index) { <Wedge radius={studio.wheels[index].radius}/> }
       </g>
     }
@@ -39,8 +39,8 @@ fn placement(index: Size) -> Text {
 }
 
 // A wheel round the origin, whose arm points along the x axis.
-pub view Cartwheel(radius: F64) {
-  live timber = min(radius * 0.16, 1.2 + radius * 0.025)
+pub view Cartwheel(radius: F64, zoom: F64 = 1.0) {
+  live timber = min(radius * 0.16, 1.2 + radius * 0.025) / zoom.sqrt()
 
   <circle class="rim" r={radius} stroke-width={@timber}/>
   <path class="spokes" d={spokes(radius)} stroke-width={@timber * 0.5}/>
