@@ -1,5 +1,5 @@
 import test_tabs { css, open_tab }
-import ./reading { is_circle, open_square, path, slide_to }
+import ./reading { draw, is_circle, open_square, path, slide_to }
 import ./rules/presets { Preset }
 import ./rules/vector { Vector }
 
@@ -42,4 +42,27 @@ test "every preset's picture closes" {
     points = path(tab, ".picture")
     expect points.size == 1025 and points.first() == points.last()
   }
+}
+
+test "going from many wheels to few, with a late one jammed and pointed at, leaves a whole page" {
+  tab = open_tab("/")
+  tab.click(css("#wheel-12"))
+  slide_to(tab, 500)
+  tab.click("Square")
+  expect tab.count(css(".wheel")) == 3 and tab.count(css(".pegs button[tabindex='0']")) == 1
+}
+
+test "a straight line is retraced there and back, and survives a jam" {
+  tab = open_square()
+  draw(tab, [(100, 300), (500, 300)])
+  expect path(tab, ".picture").all(point => point.y.is_near(300.0, 20.0))
+  tab.click(css("#wheel-0"))
+  expect tab.has_text(css(".report"), "Wheel 1 is jammed.")
+}
+
+test "clicking about at random breaks nothing" {
+  set_time_limit(120s)
+  tab = open_tab("/")
+  tab.set_frame_rate(4)
+  tab.run_random_steps(40)
 }
