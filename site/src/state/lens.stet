@@ -5,11 +5,17 @@ import ./studio
 
 const middle = Vector(wall_size / 2.0, wall_size / 2.0)
 
+// A smaller wheel would be hidden by its own axle. It's left undrawn, but still moves the brush.
+const smallest_drawn = 0.6
+
 pub var is_close = false
 
 // A point of the picture shows at `point * zoom + shift`.
 pub live zoom = if @is_close { 5.0 } else { 1.0 }
 pub live shift = if @is_close { middle - studio.brush * @zoom } else { Vector {} }
+
+// The wheels come largest first, so these are the start of the chain.
+pub live drawn_wheels = studio.wheels.filter(it => it.radius * @zoom >= smallest_drawn)
 
 pub fn set_close(wanted: Bool) { @is_close = wanted }
 pub fn point_under(shown: Vector) -> Vector { (shown - @shift) / @zoom }

@@ -38,6 +38,15 @@ test "a tap on bare wall jams nothing, and nor does a right click" {
   expect tab.count(css(".jammed")) == 0
 }
 
+test "a tap on the brush never jams a wheel that's too small to be drawn" {
+  tab = open_square()
+  tab.click("Rest")
+  slide_to(tab, 30)
+  expect tab.count(css(".wheel")) < tab.count(css(".pegs button"))
+  draw(tab, [(120, 120)])
+  expect tab.count(css(".wheel.jammed")) == 1
+}
+
 test "a jammed wheel holds its angle, and is back in step once it's freed" {
   tab = open_square()
   slide_to(tab, 1000)

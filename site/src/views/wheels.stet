@@ -7,15 +7,11 @@ import ../state/studio
 import ../state/walk
 import ./svg
 
-// A smaller wheel would be hidden by its own axle. It's left undrawn, but still moves the brush.
-const smallest_drawn = 0.6
-
 pub view Chain() {
-  live drawn_count = studio.wheels.count(it => it.radius * lens.zoom >= smallest_drawn)
   live lit = if hand.hovered_wheel is none { studio.pointed_out } else { hand.hovered_wheel }
 
   <g class="chain">
-    for index in 0..@drawn_count {
+    for index in 0..lens.drawn_wheels.size {
       <g
         class="wheel"
         class.jammed={studio.rig.is_jammed(index)}
