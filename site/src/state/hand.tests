@@ -9,6 +9,7 @@ test "an open line is closed, and the wheels retrace it" {
   tab = open_square()
   trace_out(tab, triangle)
   expect path(tab, ".sketch").size == 3 and tab.count(css(".wheel")) == 0
+  expect tab.attribute(css(".closing"), "d") == "M250,450 100,100"
   tab.pointer_up()
   expect doodle_path(tab) == triangle_path
 

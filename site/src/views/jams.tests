@@ -54,6 +54,7 @@ test "a jammed wheel holds its angle, and is back in step once it's freed" {
   wait(500ms)
   tab.click(second)
   held = degrees(tab, 2)
+  expect held.is_near(225.0 - 45.0, 6.0)
   wait(1s)
   expect degrees(tab, 2) == held
 
@@ -63,6 +64,15 @@ test "a jammed wheel holds its angle, and is back in step once it's freed" {
 
   tab.click("Free the wheel")
   expect path(tab, ".picture") == earlier
+}
+
+test "the gold is what lies outside the other wheels' picture" {
+  tab = open_square()
+  slide_to(tab, 1000)
+  earlier = path(tab, ".picture")
+  tab.click(second)
+  expect path(tab, ".bulge-fill") == earlier
+  expect is_circle(path(tab, "mask path"), Vector(320.0, 320.0), 229.27)
 }
 
 test "several wheels are freed at once" {

@@ -1,5 +1,6 @@
 import test_tabs { css, open_tab, wait }
 import ../reading { attribute, degrees, numbers, open_square, position }
+import ../rules/vector { Vector }
 
 with test_tabs
 
@@ -21,4 +22,12 @@ test "the donkey, the well wheel and a wheel of one turn keep in step" {
   expect degrees(tab, 1).is_near(well_wheel - 135.0, 0.02)
   wait(6s)
   expect position(tab, ".footprint").distance_to(start) < 10.0
+}
+
+test "the rope runs to the chain's hub" {
+  tab = open_square()
+  angle = numbers(attribute(tab, ".rope", "transform"))[2].to_radians()
+  length = numbers(attribute(tab, ".pulley[cx]", "cx"))[0]
+  end = position(tab, ".rope") + Vector.polar(length, angle)
+  expect end.distance_to(Vector(320.0, 320.0)) < 0.2
 }

@@ -24,6 +24,7 @@ test "in a twelfth of a lap, the wheels turn by 30, -90 and 150 degrees" {
   expect degrees(tab, 1).is_near(255.0, 2.0)
   expect degrees(tab, 2).is_near(135.0, 6.0)
   expect degrees(tab, 3).is_near(15.0, 10.0)
+  expect numbers(attribute(tab, "#wheel-2 g", "transform"))[0].floor_mod(360.0) == degrees(tab, 3)
 }
 
 test "the donkey rests, and trots a lap in four seconds" {
