@@ -19,10 +19,18 @@ pub fn brush(hub: Vector, wheels: [Wheel], tick: Tick) -> Vector {
   point
 }
 
+// Whether each of these points is where the brush is, at even steps from a lap's start to its end.
+pub spec fn is_picture_of(points: [Vector], hub: Vector, wheels: [Wheel]) -> Bool {
+  points.size == picture_steps + 1 and every step in 0..=picture_steps {
+    identical(points[step], end_of_chain(hub, wheels, step * lap / picture_steps))
+  }
+}
+
 // The line that the brush draws in one lap. Its last point is worked out like any other, and isn't
 // a copy of the first.
 pub fn picture(hub: Vector, wheels: [Wheel]) -> List<Vector> {
   claim result.size == picture_steps + 1
+  claim is_picture_of(result, hub, wheels)
 
   // The drawing always closes.
   claim identical(result[picture_steps], result[0])
