@@ -39,10 +39,9 @@ pub fn Machine.jammed(self) -> List<Size> {
 pub fn Machine.wheels(self) -> List<Wheel> {
   claim result.size == @count()
   claim every index, jam in @jams {
-    if jam is none {
-      identical(result[index], @fit.wheels[index])
-    } else {
-      result[index].turns == 0 and result[index].radius == @fit.wheels[index].radius
+    match jam {
+      some(tick) => result[index].is_stuck_as(@fit.wheels[index], tick)
+      none => identical(result[index], @fit.wheels[index])
     }
   }
 
@@ -75,6 +74,8 @@ pub fn Machine.toggle(edit self, index: Size, tick: Tick) {
   require index < @count()
 
   claim @count() == old @count()
+  claim identical(@fit, old @fit) and @tolerance == old @tolerance
+  claim if not old @is_jammed(index) { @jams[index] == tick }
   claim every other, jam in @jams {
     if other == index { (jam is none) == old @is_jammed(index) } else { jam == (old @jams)[other] }
   }

@@ -21,7 +21,16 @@ pub fn turned(turns: Turns, tick: Tick) -> F64 {
 pub fn Wheel.angle(self, tick: Tick) -> F64 { @phase + turned(@turns, tick) }
 pub fn Wheel.arm(self, tick: Tick) -> Vector { Vector.polar(@radius, @angle(tick)) }
 
+// Whether this wheel stands, all through the lap, just as `free` stood at `tick`.
+pub spec fn Wheel.is_stuck_as(self, free: Wheel, tick: Tick) -> Bool {
+  @turns == 0
+    and @radius == free.radius
+    and every later: Tick { identical(@angle(later), free.angle(tick)) }
+}
+
 // A jammed wheel still makes a whole number of turns in a lap, which is none.
 pub fn Wheel.stopped_at(self, tick: Tick) -> Wheel {
+  claim result.is_stuck_as(self, tick)
+
   Wheel { turns: 0, radius: @radius, phase: @angle(tick) }
 }
