@@ -25,6 +25,10 @@ pub type Fit {
   pub readonly wheels: List<Wheel>,
   pub readonly strays: List<Stray>,
 }
+  // The hub and the wheels are the transform's, and no wheel is lost, repeated or changed.
+  claim identical(@target.hub, fourier.hub(@target.samples))
+  claim is_permutation(@wheels, fourier.wheels(@target.samples))
+  claim fourier.has_each_speed_once(@wheels, 1 - sample_count / 2, sample_count / 2)
   // The largest wheel comes first.
   claim every later in 0..@wheels.size {
     every earlier in 0..later { @wheels[earlier].radius >= @wheels[later].radius }
@@ -38,6 +42,9 @@ spec fn is_worst_stray(target: Target, wheels: [Wheel], worst: Stray) -> Bool {
 }
 
 pub fn Fit.new(drawn: Doodle) -> Fit {
+  claim identical(result.target.samples, drawn.samples())
+  claim identical(result.target.span, doodle.span(drawn.corners))
+
   samples = drawn.samples()
   target = Target { samples, span: doodle.span(drawn.corners), hub: fourier.hub(samples) }
   var wheels = fourier.wheels(samples)
