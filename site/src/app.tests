@@ -1,6 +1,7 @@
 import test_tabs { css, open_tab }
-import ./reading { draw, is_circle, open_square, path, slide_to }
+import ./reading { draw, is_circle, open_fine_cat, open_square, path, slide_to }
 import ./rules/presets { Preset }
+import ./rules/shapes { walk_round }
 import ./rules/vector { Vector }
 
 with test_tabs
@@ -33,6 +34,22 @@ test "at the finest tolerance, the picture is within 0.3% of the square" {
   for point in path(tab, ".picture") {
     expect max((point.x - 320.0).abs(), (point.y - 320.0).abs()).is_near(200.0, 1.2)
   }
+}
+
+test "a long chain's picture strays from the doodle by just what the page says" {
+  tab = open_fine_cat()
+  expect tab.texts(css(".count")) == ["188 wheels"] and tab.count(css(".pegs button")) == 188
+  expect tab.has_text(css(".verdict"), "The brush strays by 0.3% of")
+
+  (corners, picture) = (path(tab, ".doodle"), path(tab, ".picture"))
+  var worst = 0.0
+  for index in 0..512 {
+    worst = max(worst, picture[2 * index].distance_to(walk_round(corners, F64(index) / 512.0)))
+  }
+
+  // A path's points are rounded to hundredths.
+  expect 452.0 * 0.0029 - 0.01 < worst <= 452.0 * 0.003 + 0.01
+  expect path(tab, ".paint") == picture
 }
 
 test "every preset's picture closes" {

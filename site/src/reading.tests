@@ -13,6 +13,14 @@ pub fn open_square() -> BrowserTab {
   tab
 }
 
+// The cat is 452 high, and at 0.3% it has the longest chain of any preset.
+pub fn open_fine_cat() -> BrowserTab {
+  tab = open_tab("/")
+  tab.set_frame_rate(4)
+  slide_to(tab, 30)
+  tab
+}
+
 pub fn slide_to(tab: BrowserTab, limit: tolerance.Stray) {
   tab.type("Tolerance", "{tolerance.stops.find(limit) else panic("the slider has no such stop")}")
 }

@@ -16,6 +16,13 @@ pub spec fn meets(target: Target, wheels: [Wheel], limit: Stray) -> Bool {
   }
 }
 
+// Whether a picture passes within `limit` of every sample, at that sample's moment.
+pub spec fn retraces(target: Target, picture: [Vector], limit: Stray) -> Bool {
+  picture.size == chain.picture_steps + 1 and every index in 0..sample_count {
+    stray_at(target, index, picture[index * chain.picture_steps / sample_count]) <= limit
+  }
+}
+
 fn stray_at(target: Target, index: fourier.SampleIndex, brush: Vector) -> Stray {
   stray(brush.distance_to(target.samples[index]), target.span)
 }

@@ -16,7 +16,7 @@ pub type Machine {
 
 pub fn Machine.new(take fitted: Fit, limit: Stray) -> Machine {
   claim identical(result.fit, fitted) and result.tolerance == limit
-  claim every jam in result.jams { jam is none }
+  claim result.is_free()
 
   jams: List<Tick?> = List.filled(fitted.count_for(limit), none)
   Machine { fit: fitted, tolerance: limit, jams }
@@ -25,6 +25,10 @@ pub fn Machine.new(take fitted: Fit, limit: Stray) -> Machine {
 pub fn Machine.count(self) -> Size { @jams.size }
 pub fn Machine.hub(self) -> Vector { @fit.target.hub }
 pub fn Machine.is_jammed(self, index: Size) -> Bool { @jams[index] is not none }
+
+pub spec fn Machine.is_free(self) -> Bool {
+  every jam in @jams { jam is none }
+}
 
 pub fn Machine.jammed(self) -> List<Size> {
   var found = List<Size>()
@@ -37,7 +41,7 @@ pub fn Machine.jammed(self) -> List<Size> {
 
 // The mounted wheels, as they turn now.
 pub fn Machine.wheels(self) -> List<Wheel> {
-  claim result.size == @count()
+  claim result.size == @jams.size
   claim every index, jam in @jams {
     match jam {
       some(tick) => result[index].is_stuck_as(@fit.wheels[index], tick)
@@ -51,7 +55,25 @@ pub fn Machine.wheels(self) -> List<Wheel> {
   })
 }
 
-pub fn Machine.picture(self) -> List<Vector> { chain.picture(@hub(), @wheels()) }
+// The line that's painted on the wall.
+pub fn Machine.picture(self) -> List<Vector> {
+  claim chain.is_picture_of(result, @fit.target.hub, @wheels())
+  claim identical(result[chain.picture_steps], result[0])
+
+  // The stray that the page reports is this very line's, and is within the tolerance unless there's
+  // no wheel left to add.
+  claim if @is_free() {
+    every limit: Stray {
+      fit.retraces(@fit.target, result, limit) == (@fit.strays[@jams.size] <= limit)
+    }
+  }
+
+  claim if @is_free() and @jams.size < @fit.wheels.size {
+    fit.retraces(@fit.target, result, @tolerance)
+  }
+
+  chain.picture(@hub(), @wheels())
+}
 
 // A wheel that stays on keeps its jam. One that's taken off loses it, so no jam is ever hidden.
 pub fn Machine.set_tolerance(edit self, limit: Stray) {

@@ -15,3 +15,17 @@ pub fn polygon(corners: [(Int, Int)]) -> Doodle {
 
 // Its sides are 400 long, its middle is at (300, 320), and it's drawn clockwise.
 pub fn square() -> Doodle { polygon([(100, 120), (500, 120), (500, 520), (100, 520)]) }
+
+// Where you'd be after walking this share of the way round a loop. It's a model of the sampling, so
+// it shares no code with that.
+pub fn walk_round(corners: [Vector], share: F64) -> Vector {
+  sides = List.filled_by(corners.size, at => corners[(at + 1) % corners.size] - corners[at])
+  var left = share * sides.sum(side => side.x.hypot(side.y))
+  for at, side in sides {
+    length = side.x.hypot(side.y)
+    if left < length { return corners[at] + side * (left / length) }
+    left -= length
+  }
+
+  corners[0]
+}
