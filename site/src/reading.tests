@@ -47,6 +47,10 @@ pub fn is_circle(points: [Vector], middle: Vector, radius: F64) -> Bool {
 // Wheels are counted from 1 here, as they are on the page.
 pub fn axle(tab: BrowserTab, nth: Int) -> Vector { position(tab, ".wheel:nth-child({nth})") }
 
+pub fn radius(tab: BrowserTab, nth: Int) -> F64 {
+  numbers(attribute(tab, ".wheel:nth-child({nth}) .rim", "r"))[0]
+}
+
 pub fn degrees(tab: BrowserTab, nth: Int) -> F64 {
   numbers(attribute(tab, ".wheel:nth-child({nth})", "transform"))[2].floor_mod(360.0)
 }

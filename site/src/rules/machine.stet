@@ -3,7 +3,7 @@ import ./chain
 import ./fit { Fit }
 import ./tolerance { Stray }
 import ./vector { Vector }
-import ./wheel { Tick, Wheel }
+import ./wheel { Tick, Wheel, lap }
 
 // `jams` has an entry for each mounted wheel, which is the tick that it was jammed at, if it was.
 // The wheels in `fit` are never changed, so freeing one has nothing to work out again.
@@ -73,6 +73,28 @@ pub fn Machine.picture(self) -> List<Vector> {
   }
 
   chain.picture(@hub(), @wheels())
+}
+
+// Where each mounted wheel's axle is at some moment, and where the brush is.
+pub data Pose { axles: List<Vector>, brush: Vector }
+
+pub fn Machine.pose(self, tick: Tick) -> Pose {
+  claim identical(result.brush, chain.end_of_chain(@fit.target.hub, @wheels(), tick))
+  claim result.axles.size == @jams.size
+  claim every index, axle in result.axles {
+    identical(axle, chain.end_of_chain(@fit.target.hub, @wheels()[..index], tick))
+  }
+
+  var axles = chain.axles(@hub(), @wheels(), tick)
+  brush = axles.pop() else panic("a chain always has an end")
+  Pose { axles, brush }
+}
+
+// The brush passes through each point of the picture in turn, whichever wheels are jammed.
+pub proof fn brush_paints_picture(rig: Machine, step: Size) {
+  require step <= chain.picture_steps
+
+  claim identical(rig.pose(step * lap / chain.picture_steps).brush, rig.picture()[step])
 }
 
 // A wheel that stays on keeps its jam. One that's taken off loses it, so no jam is ever hidden.

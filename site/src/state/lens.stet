@@ -12,7 +12,7 @@ pub var is_close = false
 
 // A point of the picture shows at `point * zoom + shift`.
 pub live zoom = if @is_close { 5.0 } else { 1.0 }
-pub live shift = if @is_close { middle - studio.brush * @zoom } else { Vector {} }
+pub live shift = if @is_close { middle - studio.pose.brush * @zoom } else { Vector {} }
 
 // The wheels come largest first, so these are the start of the chain.
 pub live drawn_wheels = studio.wheels.filter(it => it.radius * @zoom >= smallest_drawn)

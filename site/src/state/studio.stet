@@ -1,6 +1,5 @@
 // The doodle on the wall, and the machine that retraces it.
 import ../rules/bulges { Loss }
-import ../rules/chain
 import ../rules/doodle { Doodle }
 import ../rules/fit { Fit }
 import ../rules/machine { Machine }
@@ -21,8 +20,7 @@ pub live jammed = @rig.jammed()
 pub live wheels = @rig.wheels()
 pub live picture = @rig.picture()
 pub live loss: Loss? = if @jammed.is_empty() { none } else { Loss(@rig) }
-pub live axles = chain.axles(@rig.hub(), @wheels, walk.tick)
-pub live brush = @axles[@wheels.size]
+pub live pose = @rig.pose(walk.tick)
 
 pub fn mount(next: Doodle) {
   @drawn = next

@@ -26,12 +26,12 @@ pub view Chain() {
   <circle
     class="brush"
     r={if lens.is_close { 1.5 } else { 5.5 }}
-    transform={svg.translate(studio.brush)}
+    transform={svg.translate(studio.pose.brush)}
   />
 }
 
 fn placement(index: Size) -> Text {
-  "{svg.translate(studio.axles[index])} {svg.rotate(studio.wheels[index].angle(walk.tick))}"
+  "{svg.translate(studio.pose.axles[index])} {svg.rotate(studio.wheels[index].angle(walk.tick))}"
 }
 
 // A wheel round the origin, whose arm points along the x axis.

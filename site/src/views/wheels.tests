@@ -1,5 +1,8 @@
 import test_tabs { css, open_blank_tab, wait }
-import ../reading { attribute, axle, degrees, numbers, open_square, position, slide_to }
+import ../reading {
+  attribute, axle, degrees, numbers, open_fine_cat, open_square, path, position, radius, slide_to,
+}
+import ../rules/vector { Vector }
 
 with test_tabs
 
@@ -11,10 +14,34 @@ test "each wheel rides on the rim of the one before, and the last carries the br
 
   joints = [axle(tab, 1), axle(tab, 2), axle(tab, 3), position(tab, ".brush")]
   expect joints[0] == Vector(320.0, 320.0)
-  for index, radius in [229.27, 25.48, 9.17] {
-    expect joints[index].distance_to(joints[index + 1]).is_near(radius, 0.03)
-    expect numbers(attribute(tab, ".wheel:nth-child({index + 1}) .rim", "r"))[0]
-      .is_near(radius, 0.01)
+  for index, expected in [229.27, 25.48, 9.17] {
+    expect joints[index].distance_to(joints[index + 1]).is_near(expected, 0.03)
+    expect radius(tab, index + 1).is_near(expected, 0.01)
+  }
+}
+
+test "a long chain's brush is on its picture, at the place that the donkey has reached" {
+  tab = open_fine_cat()
+  for jammed in [150, 60, 2] {
+    wait(3s)
+    picture = path(tab, ".picture")
+    steps = numbers(attribute(tab, ".well-wheel", "transform"))[2] / 360.0 * 1024.0
+    step = steps.floor().to_int() else panic("the well wheel has no angle")
+    reached = picture[step] + (picture[step + 1] - picture[step]) * (steps - F64(step))
+
+    // The brush curves a little between two points, where the picture runs straight.
+    expect position(tab, ".brush").distance_to(reached) < 0.2
+    tab.click(css("#wheel-{jammed}"))
+  }
+}
+
+test "a long chain's wheels are drawn largest first, each at the end of the last one's arm" {
+  tab = open_fine_cat()
+  wait(1s)
+  for nth in 1..tab.count(css(".wheel")) {
+    arm = Vector.polar(radius(tab, nth), degrees(tab, nth).to_radians())
+    expect axle(tab, nth + 1).distance_to(axle(tab, nth) + arm) < 0.04
+    expect radius(tab, nth + 1) <= radius(tab, nth)
   }
 }
 
