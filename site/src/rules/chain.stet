@@ -46,6 +46,17 @@ proof fn lap_ends_at_start(hub: Vector, wheels: [Wheel]) {
   if wheels.size > 0 { lap_ends_at_start(hub, wheels[..wheels.size - 1]) }
 }
 
+pub proof fn same_arms_same_end(hub: Vector, these: [Wheel], those: [Wheel], tick: Tick) {
+  require these.size == those.size
+  require every index, wheel in these { identical(wheel.arm(tick), those[index].arm(tick)) }
+
+  claim identical(end_of_chain(hub, these, tick), end_of_chain(hub, those, tick))
+
+  if these.size > 0 {
+    same_arms_same_end(hub, these[..these.size - 1], those[..those.size - 1], tick)
+  }
+}
+
 // Where each wheel's axle is, and then the brush.
 pub fn axles(hub: Vector, wheels: [Wheel], tick: Tick) -> List<Vector> {
   claim result.size == wheels.size + 1

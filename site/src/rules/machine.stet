@@ -127,7 +127,35 @@ pub fn Machine.toggle(edit self, index: Size, tick: Tick) {
   @jams[index] = if @is_jammed(index) { none } else { tick }
 }
 
-// This states a rule about two calls for the prover, and the page never runs it.
+pub fn Machine.free_all(edit self) {
+  claim @is_free() and @jams.size == old @jams.size
+  claim identical(@fit, old @fit) and @tolerance == old @tolerance
+
+  @jams.fill(none)
+}
+
+// No jam or slide changes the fit. So whatever mix of them came between, once every wheel is free
+// and the slider is back where it was, the picture is too.
+pub proof fn free_machines_agree(before: Machine, after: Machine) {
+  require identical(after.fit, before.fit) and after.tolerance == before.tolerance
+  require before.is_free() and after.is_free()
+
+  claim identical(after, before) and identical(after.picture(), before.picture())
+}
+
+// The two below state rules about several calls for the prover, and the page never runs them.
+pub fn jamming_leaves_brush(before: Machine, index: Size, tick: Tick) -> ProofOnly<Bool> {
+  require index < before.count() and not before.is_jammed(index)
+
+  claim result
+
+  var after = copy before
+  after.toggle(index, tick)
+  (earlier, later) = (before.pose(tick), after.pose(tick))
+  proof chain.same_arms_same_end(before.hub(), before.wheels(), after.wheels(), tick)
+  proof_only(identical(later.brush, earlier.brush))
+}
+
 pub fn freeing_restores(
   before: Machine,
   index: Size,

@@ -24,7 +24,7 @@ pub fn Wheel.arm(self, tick: Tick) -> Vector { Vector.polar(@radius, @angle(tick
 // Whether this wheel stands, all through the lap, just as `free` stood at `tick`.
 pub spec fn Wheel.is_stuck_as(self, free: Wheel, tick: Tick) -> Bool {
   @turns == 0
-    and @radius == free.radius
+    and identical(@radius, free.radius)
     and every later: Tick { identical(@angle(later), free.angle(tick)) }
 }
 

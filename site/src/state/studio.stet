@@ -35,7 +35,7 @@ pub fn set_tolerance(limit: Stray) {
 }
 
 pub fn point_out(index: Size?) { @pointed_out = index }
-pub fn free_all() { @rig = Machine(@rig.fit, @rig.tolerance) }
+pub fn free_all() { @rig.free_all() }
 
 // The slider may have taken the wheel off while a finger was still on it.
 pub fn toggle(index: Size) {
