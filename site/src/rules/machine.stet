@@ -31,6 +31,9 @@ pub spec fn Machine.is_free(self) -> Bool {
 }
 
 pub fn Machine.jammed(self) -> List<Size> {
+  claim result.size == @jams.count(jam => jam is not none)
+  claim every index: Size { result.has(index) == (index < @jams.size and @jams[index] is not none) }
+
   var found = List<Size>()
   for index, jam in @jams {
     if jam is not none { found.push(index) }
@@ -42,6 +45,7 @@ pub fn Machine.jammed(self) -> List<Size> {
 // The mounted wheels, as they turn now.
 pub fn Machine.wheels(self) -> List<Wheel> {
   claim result.size == @jams.size
+  claim every index, jam in @jams { (result[index].turns != 0) == (jam is none) }
   claim every index, jam in @jams {
     match jam {
       some(tick) => result[index].is_stuck_as(@fit.wheels[index], tick)

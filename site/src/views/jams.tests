@@ -1,8 +1,10 @@
 import test_tabs { css, wait }
 import ../reading {
-  axle, degrees, doodle_path, draw, is_circle, open_square, path, position, slide_to, square_path,
-  triangle,
+  axle, degrees, doodle_path, draw, is_circle, open_fine_cat, open_square, path, position, slide_to,
+  square_path, triangle,
 }
+import ../rules/fit { Fit }
+import ../rules/presets { Preset }
 import ../rules/vector { Vector }
 
 with test_tabs
@@ -73,6 +75,26 @@ test "the gold is what lies outside the other wheels' picture" {
   tab.click(second)
   expect path(tab, ".bulge-fill") == earlier
   expect is_circle(path(tab, "mask path"), Vector(320.0, 320.0), 229.27)
+}
+
+test "a jam late in a long chain takes out just that wheel, and freeing puts it back" {
+  tab = open_fine_cat()
+  earlier = path(tab, ".picture")
+  wait(1s)
+  tab.click(css("#wheel-70"))
+  expect tab.has_text(css(".report"), "Wheel 71 is jammed.")
+  expect path(tab, ".picture") != earlier and path(tab, ".earlier") == earlier
+
+  // Without the wheel, each point is off by its radius, give or take a path's rounding.
+  lost = Fit(Preset.cat.doodle()).wheels[70].radius
+  expect lost > 0.1
+  for step, point in path(tab, "mask path") {
+    expect point.distance_to(earlier[step]).is_near(lost, 0.015)
+  }
+
+  wait(1s)
+  tab.click(css(each("#wheel-70", ".report ~ button")))
+  expect path(tab, ".picture") == earlier
 }
 
 test "several wheels are freed at once" {
