@@ -10,7 +10,11 @@ pub data Loss { whole: List<Vector>, core: List<Vector>, bulges: List<List<Vecto
 
 pub fn Loss.new(rig: Machine) -> Loss {
   claim chain.is_picture_of(result.whole, rig.fit.target.hub, rig.fit.wheels[..rig.jams.size])
-  claim chain.is_picture_of(result.core, rig.fit.target.hub, rig.wheels().filter(it => it.turns != 0))
+  claim chain.is_picture_of(
+    result.core,
+    rig.fit.target.hub,
+    rig.wheels().filter(it => it.turns != 0),
+  )
 
   whole = chain.picture(rig.hub(), rig.fit.wheels[..rig.count()])
   core = chain.picture(rig.hub(), rig.wheels().filter(it => it.turns != 0))

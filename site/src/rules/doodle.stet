@@ -1,4 +1,6 @@
 // A doodle is one closed line on the wall, which is a square.
+import ./fourier
+import ./tolerance { loosest, stray }
 import ./vector { Vector }
 
 pub const wall_size = 640.0
@@ -13,14 +15,44 @@ pub type Samples = List<Vector> where it.size == sample_count
 
 // The line runs straight from corner to corner, and from the last back to the first.
 pub type Doodle { pub readonly corners: List<Vector> }
+  claim needs_a_wheel(samples_of(@corners), span(@corners))
 
-// Corners are moved to the nearest whole point of the wall. Returns none if the line is too small.
+// Corners are moved to the nearest whole point of the wall. Returns none if the line is too small,
+// or so long that its samples miss its shape. The wheels only know the samples, so they'd paint
+// something else, and report a close match.
 pub fn Doodle.of(points: [Vector]) -> Doodle? {
-  corners = points.map(point => Vector(onto_wall(point.x), onto_wall(point.y)))
-  if span(corners) >= smallest_span { Doodle { corners } } else { none }
+  if is_too_small(points) { return none }
+  corners = points.map(onto_wall)
+  samples = samples_of(corners)
+  if not needs_a_wheel(samples, span(corners)) or not covers(samples, corners) { return none }
+  Doodle { corners }
 }
 
-fn onto_wall(coordinate: F64) -> F64 { coordinate.round().clamp(0.0, wall_size) }
+pub fn is_too_small(points: [Vector]) -> Bool { span(points.map(onto_wall)) < smallest_span }
+
+fn onto_wall(point: Vector) -> Vector {
+  Vector(point.x.round().clamp(0.0, wall_size), point.y.round().clamp(0.0, wall_size))
+}
+
+// Any line gets half its span away from its hub. So if a brush that stood there would meet the
+// loosest tolerance, the samples have missed the line's ends.
+fn needs_a_wheel(samples: Samples, size: F64) -> Bool {
+  hub = fourier.hub(samples)
+  samples.any(sample => stray(hub.distance_to(sample), size) > loosest)
+}
+
+// Whether each corner, and the middle of each side, has a sample within a quarter of the span.
+fn covers(samples: Samples, corners: [Vector]) -> Bool {
+  reach = span(corners) / 4.0
+  line = corners + [corners[0]]
+
+  // No point is more than half a spacing from a sample, so only a very long line needs the search.
+  spacing = distances_along(line)[corners.size] / F64(sample_count)
+  if spacing / 2.0 <= reach { return true }
+
+  middles = List.filled_by(corners.size, index => (line[index] + line[index + 1]) / 2.0)
+  (corners + middles).all(point => samples.any(sample => sample.distance_to(point) <= reach))
+}
 
 // The longer side of the box around these points.
 pub fn span(points: [Vector]) -> F64 {
@@ -32,9 +64,11 @@ fn spread(values: [F64]) -> F64 {
   high - low
 }
 
+pub fn Doodle.samples(self) -> Samples { samples_of(@corners) }
+
 // The samples are spaced by distance, so it doesn't matter how fast the hand moved.
-pub fn Doodle.samples(self) -> Samples {
-  line = @corners + [@corners[0]]
+fn samples_of(corners: [Vector]) -> Samples {
+  line = corners + [corners[0]]
   distances = distances_along(line)
   spacing = distances[distances.size - 1] / F64(sample_count)
 

@@ -43,6 +43,8 @@ pub type Fit {
   // strays[count] is the furthest that the brush strays with that many wheels.
   claim @strays.size == @wheels.size + 1
   claim every count, worst in @strays { is_worst_stray(@target, @wheels[..count], worst) }
+  // No stop of the slider is met without a wheel.
+  claim @strays[0] > tolerance.loosest
 
 spec fn is_worst_stray(target: Target, wheels: [Wheel], worst: Stray) -> Bool {
   every limit: Stray { meets(target, wheels, limit) == (worst <= limit) }

@@ -1,4 +1,4 @@
-import ./shapes { polygon, scribble, square }
+import ./shapes { polygon, repeated, scribble, square }
 
 test "a square's wheels come largest first" {
   expect Fit(square()).wheels[..5].map(it => Int(it.turns)) == [1, -3, 5, -7, 9]
@@ -26,10 +26,24 @@ test "the count stops at the first that meets the tolerance, though the next one
   expect dip < 20 and fitted.count_for(fitted.strays[dip]) == dip
 }
 
-test "every stop of the slider can be met" (corners: List<(u8, u8)>) {
-  fitted = Fit(scribble(corners) else return)
+fn expect_every_stop_met(drawn: Doodle) {
+  fitted = Fit(drawn)
   for limit in tolerance.stops {
     count = fitted.count_for(limit)
     expect count >= 1 and fitted.strays[count] <= limit
   }
+}
+
+test "every stop of the slider can be met" (corners: List<(u8, u8)>) {
+  expect_every_stop_met(scribble(corners) else return)
+}
+
+// Generated lists are never long or regular enough to fall in step with the samples.
+test "every stop can be met by a line that goes round hundreds of times, unless it's refused" (
+  a: (u8, u8),
+  b: (u8, u8),
+  c: (u8, u8),
+) {
+  once = scribble([a, b, c]) else return
+  expect_every_stop_met(Doodle.of(repeated(once.corners, each(128, 256, 511, 512))) else return)
 }

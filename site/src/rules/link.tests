@@ -1,4 +1,4 @@
-import ./shapes { scribble }
+import ./shapes { scribble, shuttle_link }
 
 test "a doodle reads back from its link" (corners: List<(u8, u8)>) {
   drawn = scribble(corners) else return
@@ -15,4 +15,13 @@ test "a link that's garbled, cut short, a dot or longer than any stroke is refus
   expect decode("AAAAAABkAGQ")?.corners == [Vector(0.0, 0.0), Vector(100.0, 100.0)]
   expect decode(each("dog!", "AAAAAABk", "AAAAAAAAAAA")) is none
   expect decode("AAAAAABkAGQAAAAA".repeat(700)) is none
+}
+
+test "a link whose samples would all fall on one point is refused" {
+  expect decode(shuttle_link(512)) is none
+}
+
+test "a link can hold the longest stroke, and no more" {
+  expect decode(shuttle_link(1000))?.corners.size == 2000
+  expect decode(shuttle_link(1001)) is none
 }

@@ -1,7 +1,7 @@
 // The wheels that are on the wall, and which of them are jammed.
 import ./chain
 import ./fit { Fit }
-import ./tolerance { Stray }
+import ./tolerance { Stray, loosest }
 import ./vector { Vector }
 import ./wheel { Tick, Wheel, lap }
 
@@ -13,6 +13,8 @@ pub type Machine {
   pub readonly jams: List<Tick?>,
 }
   claim @fit.is_first_to_meet(@jams.size, @tolerance)
+  // At every stop of the slider, there's a wheel on the wall.
+  claim if @tolerance <= loosest { @jams.size >= 1 }
 
 pub fn Machine.new(take fitted: Fit, limit: Stray) -> Machine {
   claim identical(result.fit, fitted) and result.tolerance == limit
@@ -32,7 +34,9 @@ pub spec fn Machine.is_free(self) -> Bool {
 
 pub fn Machine.jammed(self) -> List<Size> {
   claim result.size == @jams.count(jam => jam is not none)
-  claim every index: Size { result.has(index) == (index < @jams.size and @jams[index] is not none) }
+  claim every index: Size {
+    result.has(index) == (index < @jams.size and @jams[index] is not none)
+  }
 
   var found = List<Size>()
   for index, jam in @jams {

@@ -1,4 +1,5 @@
 // Doodles that several files' tests share.
+import codec
 import ./doodle { Doodle }
 import ./vector { Vector }
 
@@ -9,8 +10,16 @@ pub fn scribble(corners: [(u8, u8)]) -> Doodle? {
 
 fn spread_out(n: u8) -> F64 { F64(Int(n) * 263 % 700 - 30) }
 
+pub fn points(corners: [(Int, Int)]) -> List<Vector> {
+  corners.map(((x, y)) => Vector(F64(x), F64(y)))
+}
+
 pub fn polygon(corners: [(Int, Int)]) -> Doodle {
-  Doodle.of(corners.map(((x, y)) => Vector(F64(x), F64(y)))) else panic("the polygon is too small")
+  Doodle.of(points(corners)) else panic("the polygon is too small")
+}
+
+pub fn repeated(corners: [Vector], times: Size) -> List<Vector> {
+  List.filled_by(corners.size * times, index => corners[index % corners.size])
 }
 
 // Its sides are 400 long, its middle is at (300, 320), and it's drawn clockwise.
@@ -28,4 +37,14 @@ pub fn walk_round(corners: [Vector], share: F64) -> Vector {
   }
 
   corners[0]
+}
+
+// This runs from (100, 300) to (500, 300) and back.
+pub fn shuttle_link(times: Size) -> Text {
+  var bytes = List<u8>()
+  for _ in 0..times {
+    for coordinate in [100, 300, 500, 300] { bytes.put_be16(u16(coordinate)) }
+  }
+
+  codec.base64_url(bytes)
 }

@@ -10,6 +10,8 @@ pub const stops: List<Stray> = [
   400, 350, 300, 250, 220, 200, 180, 160, 140, 120, 100, 90, 80, 70, 60, 50, 40, 30,
 ]
 
+pub const loosest: Stray = stops[0]
+
 // This rounds up, so that a brush which is just over the tolerance never passes as within it.
 pub fn stray(distance: F64, span: F64) -> Stray {
   (distance / span * 10_000.0).ceil().to_int_clamped(0)
@@ -17,5 +19,6 @@ pub fn stray(distance: F64, span: F64) -> Stray {
 
 pub fn percent(amount: Stray) -> Text { "{F64(amount) / 100.0}%" }
 
+expect stops == stops.sorted().reversed()
 expect stray(100.0, 400.0) == 2500 and stray(100.001, 400.0) == 2501
 expect percent(2500) == "25%" and percent(250) == "2.5%" and percent(7) == "0.07%"

@@ -1,5 +1,6 @@
 import test_tabs { css, open_tab }
 import ../reading { doodle_path, draw, open_square, square_path, triangle, triangle_path }
+import ../rules/shapes { shuttle_link }
 
 with test_tabs
 
@@ -34,4 +35,10 @@ test "a broken link says so, and shows the cat" {
   tab = open_tab("/#oops")
   expect tab.is_visible("The doodle in that link couldn’t be read.")
   expect tab.texts(css(".gallery [aria-pressed=true]")) == ["Cat"]
+}
+
+test "a link whose line would get no wheels is refused like a broken one" {
+  tab = open_tab("/#{shuttle_link(512)}")
+  expect tab.is_visible("The doodle in that link couldn’t be read.")
+  expect tab.texts(css(".gallery [aria-pressed=true], .count")) == ["Cat", "33 wheels"]
 }

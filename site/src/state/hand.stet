@@ -63,7 +63,9 @@ pub fn leave() { @hover = none }
 fn finish(line: Stroke) {
   match Doodle.of(line.points) {
     some(drawn) => address.go_to(drawn)
-    none => toasts.show("That’s too small for the wheels. Try drawing it bigger.")
+    none if doodle.is_too_small(line.points) =>
+      toasts.show("That’s too small for the wheels. Try drawing it bigger.")
+    none => toasts.show("That’s too long for the wheels to follow. Try a shorter line.")
   }
 }
 

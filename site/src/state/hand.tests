@@ -40,6 +40,15 @@ test "a speck is refused with a word, and the doodle stays" {
   expect doodle_path(tab) == square_path
 }
 
+test "a line that the wheels can't follow is refused with a word, and the doodle stays" {
+  set_time_limit(120s)
+  tab = open_square()
+  tab.click("Rest")
+  draw(tab, [(200, 300)] + List.filled_by(256, index => (500 - index % 2 * 400, 300)))
+  expect tab.is_visible("That’s too long for the wheels to follow. Try a shorter line.")
+  expect doodle_path(tab) == square_path
+}
+
 test "Escape abandons a line" {
   tab = open_square()
   trace_out(tab, triangle)
