@@ -30,7 +30,9 @@ task follow_address {
 pub action copy_link() {
   skip if running
 
-  if await Clipboard.write("{window.origin}{router.url}") {
+  // After a link was refused, the address doesn't hold the doodle that's on the wall.
+  (page, _) = router.url.cut('#')
+  if await Clipboard.write("{window.origin}{page}#{link.encode(studio.drawn)}") {
     toasts.show("Copied a link to this doodle.", kind: :success)
   } else {
     toasts.show("The link couldn’t be copied, but it’s the one in the address bar.", kind: :warning)

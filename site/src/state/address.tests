@@ -42,3 +42,10 @@ test "a link whose line would get no wheels is refused like a broken one" {
   expect tab.is_visible("The doodle in that link couldn’t be read.")
   expect tab.texts(css(".gallery [aria-pressed=true], .count")) == ["Cat", "33 wheels"]
 }
+
+test "after a broken link, Copy link shares the doodle that's on the wall" {
+  tab = open_square()
+  tab.visit("/#oops")
+  tab.click("Copy link")
+  expect doodle_path(tab) == square_path and tab.copied()?.ends_with("/#square") == true
+}
