@@ -10,6 +10,17 @@ pub fn wheel_at(point: Vector, wheels: [Wheel], axles: [Vector], reach: F64) -> 
 
   claim if result is some(index) { index < wheels.size }
 
+  // A tap never means a wheel that it's clear of, and one inside a wheel means that or a later one.
+  claim if result is some(index) and reach >= 0.0 {
+    point.distance_to(axles[index]) - wheels[index].radius <= reach
+  }
+
+  claim every index, around in wheels {
+    if point.distance_to(axles[index]) - around.radius < 0.0 {
+      result is some(chosen) and chosen >= index
+    }
+  }
+
   // A gap is negative inside its wheel.
   gaps =
     List.filled_by(wheels.size, index => point.distance_to(axles[index]) - wheels[index].radius)

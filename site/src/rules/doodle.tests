@@ -1,4 +1,4 @@
-import ./shapes { points, polygon, repeated, scribble, square }
+import ./shapes { points, polygon, repeated, scribble, square, walk_round }
 
 test "nothing, a dot and a speck aren't doodles" {
   expect Doodle.of([]) is none
@@ -53,4 +53,16 @@ test "a hand that lingers gives the same samples" {
 test "every sample is on the wall" (corners: List<(u8, u8)>) {
   drawn = scribble(corners) else return
   expect drawn.samples().all(point => 0.0 <= point.x <= 640.0 and 0.0 <= point.y <= 640.0)
+}
+
+test "the samples are where a steady walk round the loop would be" (corners: List<(u8, u8)>) {
+  drawn = scribble(corners) else return
+  for index, sample in drawn.samples() {
+    expect sample.distance_to(walk_round(drawn.corners, F64(index) / 512.0)) < 1e-6
+  }
+}
+
+test "the span is the width or the height, whichever is more" {
+  expect span(points([(10, 50), (310, 20), (90, 120)])) == 300.0
+  expect span(points([(50, 10), (20, 310), (120, 90)])) == 300.0
 }

@@ -14,6 +14,10 @@ pub const loosest: Stray = stops[0]
 
 // This rounds up, so that a brush which is just over the tolerance never passes as within it.
 pub fn stray(distance: F64, span: F64) -> Stray {
+  claim if 0.0 <= distance <= 1e6 and 1.0 <= span <= 1e3 {
+    F64(result - 1) * span / 10_000.0 - 1e-6 <= distance <= F64(result) * span / 10_000.0 + 1e-6
+  }
+
   (distance / span * 10_000.0).ceil().to_int_clamped(0)
 }
 
