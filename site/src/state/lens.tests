@@ -1,5 +1,8 @@
 import test_tabs { css, wait }
-import ../reading { degrees, doodle_path, draw, open_square, triangle, triangle_path }
+import ../reading {
+  degrees, doodle_path, draw, open_fine_cat, open_square, position, triangle, triangle_path,
+}
+import ../rules/vector { Vector }
 
 with test_tabs
 
@@ -14,6 +17,14 @@ test "in a close-up, a tap jams the wheel that shows under it" {
 
   (wall, brush) = (tab.bounding_box(css(".wall")), tab.bounding_box(css(".brush")))
   expect (brush.x + brush.width / 2.0).is_near(wall.x + wall.width / 2.0, 1.0)
+}
+
+test "a close-up keeps a long chain's brush in the middle" {
+  tab = open_fine_cat()
+  tab.click("Close-up")
+  wait(each(0s, 2s))
+  shown = position(tab, ".brush") * 5.0 + position(tab, ".wall .close")
+  expect shown.distance_to(Vector(320.0, 320.0)) < 0.05
 }
 
 test "a close-up is in slow motion" {

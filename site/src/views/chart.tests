@@ -1,5 +1,5 @@
 import test_tabs { css }
-import ../reading { attribute, numbers, open_square }
+import ../reading { attribute, numbers, open_fine_cat, open_square }
 
 test "the chosen bar is the first that's under the tolerance" with test_tabs {
   tab = open_square()
@@ -9,6 +9,18 @@ test "the chosen bar is the first that's under the tolerance" with test_tabs {
   expect numbers(attribute(tab, ".bar:nth-of-type(2)", "y"))[0].is_near(40.59, 0.01)
   expect numbers(attribute(tab, ".threshold", "d"))[1].is_near(45.03, 0.01)
   expect numbers(attribute(tab, ".chosen", "y"))[0].is_near(45.73, 0.01)
+}
+
+test "with a long chain too, the chosen bar is the first under the tolerance" with test_tabs {
+  tab = open_fine_cat()
+  expect tab.count(css(".too-few")) == 187
+
+  // A taller bar has a smaller y.
+  threshold = numbers(attribute(tab, ".threshold", "d"))[1]
+  expect numbers(attribute(tab, ".chosen", "y"))[0] >= threshold
+  for nth in 1..=187 {
+    expect numbers(attribute(tab, ".bar:nth-of-type({nth})", "y"))[0] < threshold
+  }
 }
 
 expect bars_for(11, 511) == 12 and bars_for(12, 511) == 24 and bars_for(511, 511) == 511

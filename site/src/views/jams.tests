@@ -16,6 +16,12 @@ test "the rack lists the wheels, largest first" {
   expect open_square().texts(css(".pegs button")) == ["1 ↻", "3 ↺", "5 ↻"]
 }
 
+test "the rack lists all of a long chain's wheels, in their order" {
+  expected = Fit(Preset.cat.doodle()).wheels[..188]
+    .map(it => if it.turns > 0 { "{it.turns} ↻" } else { "{-it.turns} ↺" })
+  expect open_fine_cat().texts(css(".pegs button")) == expected
+}
+
 test "a tap on the wall jams a wheel, and a second tap restores the picture" {
   tab = open_square()
   tab.click("Rest")

@@ -22,6 +22,10 @@ test "each wheel rides on the rim of the one before, and the last carries the br
 
 test "a long chain's brush is on its picture, at the place that the donkey has reached" {
   tab = open_fine_cat()
+
+  // The lap starts at the tip of an ear, which takes even the smallest wheels to reach.
+  expect position(tab, ".brush") == path(tab, ".picture")[0]
+
   for jammed in [150, 60, 2] {
     wait(3s)
     picture = path(tab, ".picture")
