@@ -1,7 +1,7 @@
 import test_tabs { css, open_tab }
 import ./reading { draw, is_circle, open_fine_cat, open_square, path, slide_to }
 import ./rules/presets { Preset }
-import ./rules/shapes { walk_round }
+import ./rules/shapes { distance_to_line, walk_round }
 import ./rules/vector { Vector }
 
 with test_tabs
@@ -50,6 +50,15 @@ test "a long chain's picture strays from the doodle by just what the page says" 
   // A path's points are rounded to hundredths.
   expect 452.0 * 0.0029 - 0.01 < worst <= 452.0 * 0.003 + 0.01
   expect path(tab, ".paint") == picture
+}
+
+test "the paint comes within the tolerance of the tips of the fish's fins" {
+  tab = open_tab("/#fish")
+  expect tab.texts(css(".limit")) == ["Tolerance 2%"]
+
+  // The fish is 465 long.
+  picture = path(tab, ".picture")
+  for corner in path(tab, ".doodle") { expect distance_to_line(corner, picture) <= 465.0 * 0.02 }
 }
 
 test "every preset's picture closes" {

@@ -39,6 +39,19 @@ pub fn walk_round(corners: [Vector], share: F64) -> Vector {
   corners[0]
 }
 
+// How far a point is from the nearest part of a line that runs straight between these points.
+pub fn distance_to_line(point: Vector, line: [Vector]) -> F64 {
+  var nearest = point.distance_to(line[0])
+  for index in 1..line.size {
+    (side, offset) = (line[index] - line[index - 1], point - line[index - 1])
+    if side.length() == 0.0 { continue }
+    share = (offset.x * side.x + offset.y * side.y) / (side.x * side.x + side.y * side.y)
+    nearest = min(nearest, offset.distance_to(side * share.clamp(0.0, 1.0)))
+  }
+
+  nearest
+}
+
 // This runs from (100, 300) to (500, 300) and back.
 pub fn shuttle_link(times: Size) -> Text {
   var bytes = List<u8>()
