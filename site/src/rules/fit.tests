@@ -1,4 +1,4 @@
-import ./shapes { polygon, repeated, scribble, square }
+import ./shapes { polygon, repeated, scribble, square, worst_miss }
 
 test "a square's wheels come largest first" {
   expect Fit(square()).wheels[..5].map(it => Int(it.turns)) == [1, -3, 5, -7, 9]
@@ -24,6 +24,17 @@ test "the count stops at the first that meets the tolerance, though the next one
   dip = fitted.strays.find_where(worst => worst < fitted.strays[fitted.count_for(worst) + 1])
     else panic("each wheel improves this doodle")
   expect dip < 20 and fitted.count_for(fitted.strays[dip]) == dip
+}
+
+test "a stray is the picture's worst along the whole line" (
+  corners: List<(u8, u8)>,
+  count: fourier.SampleIndex,
+) {
+  drawn = scribble(corners) else return
+  fitted = Fit(drawn)
+  miss = worst_miss(drawn.corners, chain.picture(fitted.target.hub, fitted.wheels[..count]))
+  exact = miss / doodle.span(drawn.corners) * 10_000.0
+  expect exact - 1e-6 <= F64(fitted.strays[count]) <= exact + 1.0 + 1e-6
 }
 
 fn expect_every_stop_met(drawn: Doodle) {

@@ -39,6 +39,26 @@ pub fn walk_round(corners: [Vector], share: F64) -> Vector {
   corners[0]
 }
 
+// The furthest that a picture gets from a steady walk round the loop. It looks as each corner is
+// passed, and three times along each of the picture's strokes.
+pub fn worst_miss(corners: [Vector], picture: [Vector]) -> F64 {
+  strokes = picture.size - 1
+  lengths =
+    List.filled_by(corners.size, at => corners[at].distance_to(corners[(at + 1) % corners.size]))
+  shares = List.filled_by(corners.size, at => lengths[..at].sum() / lengths.sum())
+    + List.filled_by(3 * strokes, index => F64(index) / F64(3 * strokes))
+
+  var worst = 0.0
+  for share in shares {
+    along = share * F64(strokes)
+    at = along.floor().to_int_clamped(0, strokes - 1)
+    paint = picture[at] + (picture[at + 1] - picture[at]) * (along - F64(at))
+    worst = max(worst, paint.distance_to(walk_round(corners, share)))
+  }
+
+  worst
+}
+
 // How far a point is from the nearest part of a line that runs straight between these points.
 pub fn distance_to_line(point: Vector, line: [Vector]) -> F64 {
   var nearest = point.distance_to(line[0])
