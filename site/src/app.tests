@@ -1,7 +1,8 @@
 import test_tabs { css, open_tab }
 import ./reading { draw, is_circle, open_fine_cat, open_square, path, slide_to }
+import ./rules/link
 import ./rules/presets { Preset }
-import ./rules/shapes { distance_to_line, walk_round }
+import ./rules/shapes { distance_to_line, polygon, worst_miss }
 import ./rules/vector { Vector }
 
 with test_tabs
@@ -38,14 +39,11 @@ test "at the finest tolerance, the picture is within 0.3% of the square" {
 
 test "a long chain's picture strays from the doodle by just what the page says" {
   tab = open_fine_cat()
-  expect tab.texts(css(".count")) == ["188 wheels"] and tab.count(css(".pegs button")) == 188
+  expect tab.texts(css(".count")) == ["205 wheels"] and tab.count(css(".pegs button")) == 205
   expect tab.has_text(css(".verdict"), "The brush strays by 0.3% of")
 
-  (corners, picture) = (path(tab, ".doodle"), path(tab, ".picture"))
-  var worst = 0.0
-  for index in 0..512 {
-    worst = max(worst, picture[2 * index].distance_to(walk_round(corners, F64(index) / 512.0)))
-  }
+  picture = path(tab, ".picture")
+  worst = worst_miss(path(tab, ".doodle"), picture)
 
   // A path's points are rounded to hundredths.
   expect 452.0 * 0.0029 - 0.01 < worst <= 452.0 * 0.003 + 0.01
@@ -59,6 +57,18 @@ test "the paint comes within the tolerance of the tips of the fish's fins" {
   // The fish is 465 long.
   picture = path(tab, ".picture")
   for corner in path(tab, ".doodle") { expect distance_to_line(corner, picture) <= 465.0 * 0.02 }
+}
+
+test "if all of the wheels together miss the tolerance, the page says so" {
+  zigzag = polygon(List.filled_by(50, n => (70 + 10 * n, 70 + n % 2 * 500)))
+  tab = open_tab("/#{link.encode(zigzag)}")
+  expect tab.texts(css(".count, .verdict")) == [
+    "511 wheels",
+    "The brush strays by 3.33% of the doodle’s size. That misses the tolerance, but there are no more wheels to add.",
+  ]
+
+  worst = worst_miss(zigzag.corners, path(tab, ".picture"))
+  expect 500.0 * 0.0332 - 0.01 < worst <= 500.0 * 0.0333 + 0.01
 }
 
 test "every preset's picture closes" {

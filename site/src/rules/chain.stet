@@ -6,6 +6,8 @@ import ./wheel { Tick, Wheel, lap }
 // A picture is drawn as this many straight strokes.
 pub const picture_steps = 1024
 
+pub type Step = Int where 0 <= it < picture_steps
+
 pub spec fn end_of_chain(hub: Vector, wheels: [Wheel], tick: Tick) -> Vector {
   last = wheels.last() else return hub
   end_of_chain(hub, wheels[..wheels.size - 1], tick) + last.arm(tick)

@@ -1,4 +1,5 @@
 // A doodle is one closed line on the wall, which is a square.
+import ./chain { picture_steps }
 import ./fourier
 import ./tolerance { loosest, stray }
 import ./vector { Vector }
@@ -13,13 +14,19 @@ pub const sample_count = 512
 
 pub type Samples = List<Vector> where it.size == sample_count
 
+// Where each of a picture's strokes would start, if it followed the doodle exactly.
+pub type Course = List<Vector> where it.size == picture_steps
+
+// The paint should pass a corner this share of the way along the stroke that starts at `step`.
+pub data Corner { point: Vector, step: chain.Step, share: F64 }
+
 // The line runs straight from corner to corner, and from the last back to the first.
 pub type Doodle { pub readonly corners: List<Vector> }
   claim needs_a_wheel(samples_of(@corners), span(@corners))
 
 // Corners are moved to the nearest whole point of the wall. Returns none if the line is too small,
 // or so long that its samples miss its shape. The wheels only know the samples, so they'd paint
-// something else, and report a close match.
+// something else.
 pub fn Doodle.of(points: [Vector]) -> Doodle? {
   if is_too_small(points) { return none }
   corners = points.map(onto_wall)
@@ -65,14 +72,34 @@ fn spread(values: [F64]) -> F64 {
 }
 
 pub fn Doodle.samples(self) -> Samples { samples_of(@corners) }
+pub fn Doodle.course(self) -> Course { course_of(@corners) }
 
-// The samples are spaced by distance, so it doesn't matter how fast the hand moved.
+pub fn Doodle.timed_corners(self) -> List<Corner> {
+  claim result.size == @corners.size
+  claim every index, corner in result { identical(corner.point, @corners[index]) }
+
+  distances = distances_along(@corners + [@corners[0]])
+  List.filled_by(@corners.size, index => {
+    steps = distances[index] / distances[@corners.size] * F64(picture_steps)
+
+    // A line that's drawn right back to its start has a corner at the end of the last stroke.
+    step = steps.floor().to_int_clamped(0, picture_steps - 1)
+    Corner { point: @corners[index], step, share: steps - F64(step) }
+  })
+}
+
 fn samples_of(corners: [Vector]) -> Samples {
+  course = course_of(corners)
+  List.filled_by(sample_count, index => course[index * (picture_steps / sample_count)])
+}
+
+// The points are spaced by distance, so it doesn't matter how fast the hand moved.
+fn course_of(corners: [Vector]) -> Course {
   line = corners + [corners[0]]
   distances = distances_along(line)
-  spacing = distances[distances.size - 1] / F64(sample_count)
+  spacing = distances[distances.size - 1] / F64(picture_steps)
 
-  List.filled_by(sample_count, index => {
+  List.filled_by(picture_steps, index => {
     wanted = spacing * F64(index)
     next = distances.partition_point(distance => distance <= wanted)
     share = (wanted - distances[next - 1]) / (distances[next] - distances[next - 1])

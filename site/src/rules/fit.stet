@@ -1,30 +1,34 @@
 // A doodle's wheels in order of size, and how well each number of them would draw it.
-import ./chain
-import ./doodle { Doodle, Samples, sample_count }
-import ./fourier { sample_tick }
+import ./chain { Step, picture_steps }
+import ./doodle { Corner, Course, Doodle, Samples, sample_count }
+import ./fourier
 import ./tolerance { Stray, stray }
 import ./vector { Vector }
-import ./wheel { Wheel }
+import ./wheel { Wheel, lap }
 
-// What the wheels are trying to draw.
-pub data Target { samples: Samples, span: F64, hub: Vector }
+// What the wheels are trying to draw. They're made from the samples, and judged by the course and
+// the corners.
+pub data Target { samples: Samples, course: Course, corners: List<Corner>, span: F64, hub: Vector }
 
-// Whether these wheels keep the brush within `limit` of every sample, at that sample's moment.
-pub spec fn meets(target: Target, wheels: [Wheel], limit: Stray) -> Bool {
-  every index in 0..sample_count {
-    stray_at(target, index, chain.end_of_chain(target.hub, wheels, sample_tick(index))) <= limit
-  }
-}
-
-// Whether a picture passes within `limit` of every sample, at that sample's moment.
+// Whether a picture stays within `limit` of the doodle, at the start of each stroke and at each
+// corner. Both lines run straight between those moments, so they're never further apart there.
 pub spec fn retraces(target: Target, picture: [Vector], limit: Stray) -> Bool {
-  picture.size == chain.picture_steps + 1 and every index in 0..sample_count {
-    stray_at(target, index, picture[index * chain.picture_steps / sample_count]) <= limit
-  }
+  picture.size == picture_steps + 1
+    and every step in 0..picture_steps { stray_at_step(target, picture, step) <= limit }
+    and every corner in target.corners { stray_at_corner(target, picture, corner) <= limit }
 }
 
-fn stray_at(target: Target, index: fourier.SampleIndex, brush: Vector) -> Stray {
-  stray(brush.distance_to(target.samples[index]), target.span)
+pub spec fn meets(target: Target, wheels: [Wheel], limit: Stray) -> Bool {
+  retraces(target, chain.picture(target.hub, wheels), limit)
+}
+
+fn stray_at_step(target: Target, picture: [Vector], step: Step) -> Stray {
+  stray(picture[step].distance_to(target.course[step]), target.span)
+}
+
+fn stray_at_corner(target: Target, picture: [Vector], corner: Corner) -> Stray {
+  (from, to) = (picture[corner.step], picture[corner.step + 1])
+  stray((from + (to - from) * corner.share).distance_to(corner.point), target.span)
 }
 
 pub type Fit {
@@ -40,7 +44,7 @@ pub type Fit {
   claim every later in 0..@wheels.size {
     every earlier in 0..later { @wheels[earlier].radius >= @wheels[later].radius }
   }
-  // strays[count] is the furthest that the brush strays with that many wheels.
+  // strays[count] is the furthest that the picture strays with that many wheels.
   claim @strays.size == @wheels.size + 1
   claim every count, worst in @strays { is_worst_stray(@target, @wheels[..count], worst) }
   // No stop of the slider is met without a wheel.
@@ -52,43 +56,69 @@ spec fn is_worst_stray(target: Target, wheels: [Wheel], worst: Stray) -> Bool {
 
 pub fn Fit.new(drawn: Doodle) -> Fit {
   claim identical(result.target.samples, drawn.samples())
+  claim identical(result.target.course, drawn.course())
+  claim identical(result.target.corners, drawn.timed_corners())
   claim identical(result.target.span, doodle.span(drawn.corners))
 
   samples = drawn.samples()
-  target = Target { samples, span: doodle.span(drawn.corners), hub: fourier.hub(samples) }
+  target = Target {
+    samples,
+    course: drawn.course(),
+    corners: drawn.timed_corners(),
+    span: doodle.span(drawn.corners),
+    hub: fourier.hub(samples),
+  }
+
+  proof hub_alone_misses(drawn, target)
   var wheels = fourier.wheels(samples)
   wheels.sort_with((a, b) => a.radius > b.radius)
   Fit { target, wheels, strays: measure(target, wheels) }
 }
 
-// Adds the wheels one at a time, and keeps the brush's place at each sample from one to the next.
+// A doodle has a sample that's far from its hub, and each sample is a point of its course.
+proof fn hub_alone_misses(drawn: Doodle, target: Target) {
+  require identical(target.course, drawn.course())
+  require identical(target.hub, fourier.hub(drawn.samples()))
+  require identical(target.span, doodle.span(drawn.corners))
+
+  claim not meets(target, [], tolerance.loosest)
+
+  prove any index in 0..sample_count {
+    stray_at_step(target, chain.picture(target.hub, []), 2 * index) > tolerance.loosest
+  }
+}
+
+// Adds the wheels one at a time, and keeps the picture from one to the next.
 fn measure(target: Target, wheels: [Wheel]) -> List<Stray> {
   claim result.size == wheels.size + 1
   claim every count, worst in result { is_worst_stray(target, wheels[..count], worst) }
 
-  var brushes: Samples = List.filled(sample_count, target.hub)
-  var strays: List<Stray> = [worst_stray(target, brushes)]
+  var picture = chain.picture(target.hub, [])
+  var strays: List<Stray> = [worst_stray(target, picture)]
   for done, wheel in wheels {
-    invariant every index in 0..sample_count {
-      identical(brushes[index], chain.end_of_chain(target.hub, wheels[..done], sample_tick(index)))
-    }
-
+    invariant identical(picture, chain.picture(target.hub, wheels[..done]))
     invariant strays.size == done + 1
     invariant every count, worst in strays { is_worst_stray(target, wheels[..count], worst) }
 
-    brushes = List.filled_by(sample_count, index => brushes[index] + wheel.arm(sample_tick(index)))
-    strays.push(worst_stray(target, brushes))
+    picture = List.filled_by(
+      picture_steps + 1,
+      step => picture[step] + wheel.arm(step * (lap / picture_steps)),
+    )
+    prove identical(picture, chain.picture(target.hub, wheels[..done + 1]))
+    strays.push(worst_stray(target, picture))
   }
 
   strays
 }
 
-fn worst_stray(target: Target, brushes: Samples) -> Stray {
-  claim every index in 0..sample_count { stray_at(target, index, brushes[index]) <= result }
-  claim any index in 0..sample_count { stray_at(target, index, brushes[index]) == result }
+fn worst_stray(target: Target, picture: [Vector]) -> Stray {
+  require picture.size == picture_steps + 1
 
-  strays = List.filled_by(sample_count, index => stray_at(target, index, brushes[index]))
-  strays.max() else panic("there are always samples")
+  claim every limit: Stray { retraces(target, picture, limit) == (result <= limit) }
+
+  strays = List.filled_by(picture_steps, step => stray_at_step(target, picture, step))
+    + target.corners.map(corner => stray_at_corner(target, picture, corner))
+  strays.max() else panic("a picture always has steps")
 }
 
 // The first count that meets the tolerance, or all of the wheels if none does. One more wheel can

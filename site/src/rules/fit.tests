@@ -1,3 +1,4 @@
+import ./presets { Preset }
 import ./shapes { polygon, repeated, scribble, square, worst_miss }
 
 test "a square's wheels come largest first" {
@@ -37,20 +38,32 @@ test "a stray is the picture's worst along the whole line" (
   expect exact - 1e-6 <= F64(fitted.strays[count]) <= exact + 1.0 + 1e-6
 }
 
-fn expect_every_stop_met(drawn: Doodle) {
-  fitted = Fit(drawn)
-  for limit in tolerance.stops {
-    count = fitted.count_for(limit)
-    expect count >= 1 and fitted.strays[count] <= limit
-  }
+test "each preset meets every stop of the slider" {
+  fitted = Fit(each(Preset.all).doodle())
+  for limit in tolerance.stops { expect fitted.strays[fitted.count_for(limit)] <= limit }
 }
 
-test "every stop of the slider can be met" (corners: List<(u8, u8)>) {
+// A stop may be missed only if it's finer than the gap between two samples, and only between them.
+fn expect_every_stop_met(drawn: Doodle) {
+  fitted = Fit(drawn)
+  span = doodle.span(drawn.corners)
+  gap = doodle.distances_along(drawn.corners + [drawn.corners[0]])[drawn.corners.size] / 512.0
+  for limit in tolerance.stops {
+    count = fitted.count_for(limit)
+    expect count >= 1
+    expect fitted.strays[count] <= limit or (count == 511 and limit < stray(gap, span))
+  }
+
+  finest = chain.picture(fitted.target.hub, fitted.wheels)
+  for index, sample in drawn.samples() { expect finest[2 * index].distance_to(sample) < 1e-6 }
+}
+
+test "every stop of the slider is met, as far as the samples allow" (corners: List<(u8, u8)>) {
   expect_every_stop_met(scribble(corners) else return)
 }
 
 // Generated lists are never long or regular enough to fall in step with the samples.
-test "every stop can be met by a line that goes round hundreds of times, unless it's refused" (
+test "a line that goes round hundreds of times meets the stops at its samples, or is refused" (
   a: (u8, u8),
   b: (u8, u8),
   c: (u8, u8),

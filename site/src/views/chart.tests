@@ -13,12 +13,12 @@ test "the chosen bar is the first that's under the tolerance" with test_tabs {
 
 test "with a long chain too, the chosen bar is the first under the tolerance" with test_tabs {
   tab = open_fine_cat()
-  expect tab.count(css(".too-few")) == 187
+  expect tab.count(css(".too-few")) == 204
 
   // A taller bar has a smaller y.
   threshold = numbers(attribute(tab, ".threshold", "d"))[1]
   expect numbers(attribute(tab, ".chosen", "y"))[0] >= threshold
-  for nth in 1..=187 {
+  for nth in 1..=204 {
     expect numbers(attribute(tab, ".bar:nth-of-type({nth})", "y"))[0] < threshold
   }
 }

@@ -17,7 +17,7 @@ test "the rack lists the wheels, largest first" {
 }
 
 test "the rack lists all of a long chain's wheels, in their order" {
-  expected = Fit(Preset.cat.doodle()).wheels[..188]
+  expected = Fit(Preset.cat.doodle()).wheels[..205]
     .map(it => if it.turns > 0 { "{it.turns} ↻" } else { "{-it.turns} ↺" })
   expect open_fine_cat().texts(css(".pegs button")) == expected
 }

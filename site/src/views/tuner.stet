@@ -28,13 +28,17 @@ pub view Tuner() {
       "Fine"
     </div>
     <Chart/>
-    <p class="verdict muted">{verdict(studio.rig.fit.strays, @count)}</p>
+    <p class="verdict muted">{verdict(studio.rig.fit.strays, @count, @limit)}</p>
   </section>
 }
 
-fn verdict(strays: [tolerance.Stray], count: Size) -> Text {
+fn verdict(strays: [tolerance.Stray], count: Size, limit: tolerance.Stray) -> Text {
   subject = if studio.jammed.is_empty() { "The brush" } else { "Unjammed, the brush" }
   achieved = "{subject} strays by {percent(strays[count])} of the doodle’s size."
+  if strays[count] > limit {
+    return "{achieved} That misses the tolerance, but there are no more wheels to add."
+  }
+
   if count <= 1 { return achieved }
   "{achieved} With one wheel fewer, it would stray by {percent(strays[count - 1])}."
 }
