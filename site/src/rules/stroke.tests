@@ -31,3 +31,15 @@ test "after two minutes of drawing curls, the first ones are still there" {
   kept = stroke_through(path).points
   for point in path[..500] { expect distance_to_line(point, kept) < 3.0 }
 }
+
+// A quick hand may leave just one point at a corner, or at the tip of a spike that it retraces.
+test "a line keeps its shape, however much is drawn before and after it" (
+  corners: List<(u8, u8)>,
+  lead: u8,
+) {
+  shape = corners.map(((x, y)) => Vector(F64(x), F64(y)) * 4.0)
+  coil = List.filled_by(2100, n => Vector(-300.0, -300.0) + Vector.polar(200.0, F64(n) / 50.0))
+  before = 8 * Int(lead)
+  kept = stroke_through(coil[..before] + shape + coil[before..]).points
+  for point in shape { expect distance_to_line(point, kept) < 1.0 }
+}
