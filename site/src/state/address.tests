@@ -49,3 +49,10 @@ test "after a broken link, Copy link shares the doodle that's on the wall" {
   tab.click("Copy link")
   expect doodle_path(tab) == square_path and tab.copied()?.ends_with("/#square") == true
 }
+
+test "after a broken link, a reload keeps the doodle that's on the wall" {
+  tab = open_square()
+  tab.visit("/#oops")
+  tab.reload()
+  expect doodle_path(tab) == square_path
+}
