@@ -1,6 +1,7 @@
 import test_tabs { css, open_tab }
-import ../reading { doodle_path, draw, open_square, square_path, triangle, triangle_path }
-import ../rules/shapes { shuttle_link }
+import ../reading { doodle_path, draw, open_square, path, square_path, triangle, triangle_path }
+import ../rules/link
+import ../rules/shapes { polygon, shuttle_link }
 
 with test_tabs
 
@@ -55,4 +56,25 @@ test "after a broken link, a reload keeps the doodle that's on the wall" {
   tab.visit("/#oops")
   tab.reload()
   expect doodle_path(tab) == square_path
+}
+
+type Move = choose_star | choose_square | paste_link | paste_broken_link | back | reload
+type Moves = List<Move> where it.size <= 6
+
+test "however you move about, the address holds the doodle that's on the wall" (moves: Moves) {
+  set_time_limit(120s)
+  tab = open_tab("/")
+  for move in moves {
+    match move {
+      :choose_star => tab.click("Star")
+      :choose_square => tab.click("Square")
+      :paste_link => tab.visit("/#{link.encode(polygon(triangle))}")
+      :paste_broken_link => tab.visit("/#oops")
+      :back => if tab.address() != "/" { tab.back() }
+      :reload => tab.reload()
+    }
+
+    address = tab.address()
+    expect link.decode(address.cut('#').1 else "")?.corners == path(tab, ".doodle")
+  }
 }
