@@ -20,6 +20,7 @@ task follow_address {
 
   drawn = link.decode(router.fragment()) else {
     toasts.show("The doodle in that link couldn’t be read.", kind: :warning)
+    router.replace("#{link.encode(studio.drawn)}")
     return
   }
 
@@ -30,9 +31,7 @@ task follow_address {
 pub action copy_link() {
   skip if running
 
-  // After a link was refused, the address doesn't hold the doodle that's on the wall.
-  (page, _) = router.url.cut('#')
-  if await Clipboard.write("{window.origin}{page}#{link.encode(studio.drawn)}") {
+  if await Clipboard.write("{window.origin}{router.url}") {
     toasts.show("Copied a link to this doodle.", kind: :success)
   } else {
     toasts.show("The link couldn’t be copied, but it’s the one in the address bar.", kind: :warning)
