@@ -1,4 +1,4 @@
-import ./shapes { scribble, shuttle_link }
+import ./shapes { scribble, shuttle_link, square }
 
 test "a doodle reads back from its link" (corners: List<(u8, u8)>) {
   drawn = scribble(corners) else return
@@ -24,4 +24,9 @@ test "a link whose samples would all fall on one point is refused" {
 test "a link can hold the longest stroke, and no more" {
   expect decode(shuttle_link(1000))?.corners.size == 2000
   expect decode(shuttle_link(1001)) is none
+}
+
+test "a square's link that has lost its end isn't read as a triangle" {
+  whole = encode(square())
+  expect decode(whole[..whole.size - 6]) is none
 }
