@@ -30,3 +30,17 @@ test "a square's link that has lost its end isn't read as a triangle" {
   whole = encode(square())
   expect decode(whole[..whole.size - 6]) is none
 }
+
+test "a link that's cut or changed anywhere never reads as another doodle" (
+  corners: List<(u8, u8)>,
+) {
+  drawn = scribble(corners) else return
+  whole = encode(drawn)
+  for at in 0..whole.size {
+    (before, after) = (whole[..at], whole[at + 1..])
+    damaged: List<Text> = [whole[..at + 1], before + after, "{before}B{after}"]
+    for text in damaged {
+      if decode(text) is some(found) { expect found == drawn }
+    }
+  }
+}
