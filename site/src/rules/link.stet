@@ -1,6 +1,7 @@
-// A doodle as it's written after the # of an address. That's a preset's name, or else base64 of two
-// bytes for each coordinate.
+// A doodle as it's written after the # of an address. That's a preset's name, or else a checksum, a
+// dot, and base64 of two bytes for each coordinate.
 import codec
+import crc
 import ./doodle { Doodle }
 import ./presets { Preset }
 import ./stroke { most_points }
@@ -16,14 +17,24 @@ pub fn encode(drawn: Doodle) -> Text {
     }
   }
 
-  codec.base64_url(bytes)
+  // The checksum goes first, so that a link that's cut short still has it.
+  body = codec.base64_url(bytes)
+  "{checksum(body)}.{body}"
+}
+
+fn checksum(body: Str) -> Text { crc.crc32(0, body).hex(8) }
+
+// Links that were shared before there were checksums have none, and still open.
+fn checked_body(text: Str) -> Str? {
+  (sum, some(body)) = text.cut('.') else return text
+  if sum == checksum(body) { body } else { none }
 }
 
 pub fn decode(text: Str) -> Doodle? {
   if text.is_empty() { return Preset.cat.doodle() }
   if Preset.from_name(text) is some(preset) { return preset.doodle() }
 
-  bytes = try codec.from_base64(text)
+  bytes = try codec.from_base64(try checked_body(text))
   if bytes.size > 4 * most_points { return none }
   var corners = List<Vector>()
   for at in 0..bytes.size by 4 {

@@ -44,3 +44,8 @@ test "a link that's cut or changed anywhere never reads as another doodle" (
     }
   }
 }
+
+test "links that have been shared go on opening, with or without a checksum" {
+  expect decode(each("067576bb.AGQAZAH0AJYA-gHC", "AGQAZAH0AJYA-gHC"))?.corners
+    == [Vector(100.0, 100.0), Vector(500.0, 150.0), Vector(250.0, 450.0)]
+}
