@@ -59,12 +59,13 @@ test "after a broken link, a reload keeps the doodle that's on the wall" {
 }
 
 type Move = choose_star | choose_square | paste_link | paste_broken_link | back | reload
-type Moves = List<Move> where it.size <= 6
 
-test "however you move about, the address holds the doodle that's on the wall" (moves: Moves) {
+test "however you move about, the address holds the doodle that's on the wall" {
   set_time_limit(120s)
   tab = open_tab("/")
-  for move in moves {
+
+  // Each kind of move follows each other kind.
+  for move in Move.all.flat_map(first => Move.all.flat_map(second => [first, second])) {
     match move {
       :choose_star => tab.click("Star")
       :choose_square => tab.click("Square")
