@@ -73,6 +73,12 @@ pub fn draw(tab: BrowserTab, corners: [(Int, Int)]) {
   tab.pointer_up()
 }
 
+pub fn tap_wall(tab: BrowserTab, point: Vector) {
+  tab.point_at(css(".wall"), point.x, point.y)
+  tab.pointer_down()
+  tab.pointer_up()
+}
+
 pub fn doodle_path(tab: BrowserTab) -> Text { attribute(tab, ".doodle", "d") }
 
 pub const triangle = [(100, 100), (500, 150), (250, 450)]

@@ -1,7 +1,7 @@
-import test_tabs { css, wait }
+import test_tabs { css, open_tab, wait }
 import ../reading {
   axle, degrees, doodle_path, draw, is_circle, open_fine_cat, open_square, path, position, slide_to,
-  square_path, triangle,
+  square_path, tap_wall, triangle,
 }
 import ../rules/fit { Fit }
 import ../rules/presets { Preset }
@@ -36,6 +36,15 @@ test "a tap on the wall jams a wheel, and a second tap restores the picture" {
 
   draw(tab, [(172, 172)])
   expect path(tab, ".picture") == earlier
+}
+
+test "a tap on the cross of the clef's first wheel frees it, though others overlap it" {
+  tab = open_tab("/#clef")
+  tab.click("Rest")
+  earlier = path(tab, ".picture")
+  tab.click(css("#wheel-0"))
+  tap_wall(tab, axle(tab, 1))
+  expect tab.count(css(".wheel.jammed")) == 0 and path(tab, ".picture") == earlier
 }
 
 test "a tap on bare wall jams nothing, and nor does a right click" {
