@@ -1,7 +1,7 @@
 import test_tabs { css, open_tab, wait }
 import ../reading {
-  axle, degrees, doodle_path, draw, is_circle, open_fine_cat, open_square, path, position, slide_to,
-  square_path, tap_wall, triangle,
+  attribute, axle, degrees, doodle_path, draw, is_circle, numbers, open_fine_cat, open_square, path,
+  position, slide_to, square_path, tap_wall, triangle,
 }
 import ../rules/fit { Fit }
 import ../rules/presets { Preset }
@@ -45,6 +45,37 @@ test "a tap on the cross of the clef's first wheel frees it, though others overl
   tab.click(css("#wheel-0"))
   tap_wall(tab, axle(tab, 1))
   expect tab.count(css(".wheel.jammed")) == 0 and path(tab, ".picture") == earlier
+}
+
+test "a tap on a cross frees its wheel and no other, wherever it shows" {
+  set_time_limit(120s)
+  tab = open_tab("/#{each("cat", "clef")}")
+  tab.set_frame_rate(4)
+  wait(2s)
+  tab.click("Rest")
+  zoom = each(1.0, 5.0)
+  if zoom > 1.0 { tab.click("Close-up") }
+
+  var tapped = 0
+  for nth in 1..=10 {
+    // These are the cross's middle, and most of the way along one of its sticks.
+    for along in [0.0, 1.0] {
+      tab.click(css("#wheel-{nth - 1}"))
+      size = numbers(attribute(tab, ".wedge", "transform"))[0]
+      stick = Vector.polar(size * along, (degrees(tab, nth) + 45.0).to_radians())
+      shown = (axle(tab, nth) + stick) * zoom + position(tab, ".wall > g")
+      if 5.0 < shown.x < 635.0 and 5.0 < shown.y < 635.0 {
+        tap_wall(tab, shown)
+        tapped += 1
+      } else {
+        tab.click("Free the wheel")
+      }
+
+      expect tab.count(css(".wheel.jammed")) == 0
+    }
+  }
+
+  expect tapped >= 6
 }
 
 test "a tap on bare wall jams nothing, and nor does a right click" {
