@@ -2,7 +2,33 @@
 import ./vector { Vector }
 import ./wheel { Wheel }
 
-// It's the smallest wheel around the point, unless a smaller one was missed by no more than
+// Half the width of the cross on a jammed wheel, which is big enough to find on the smallest one.
+pub fn cross_size(radius: F64, zoom: F64) -> F64 { (radius * 0.3).clamp(4.0 / zoom, 14.0) }
+
+// A jammed wheel makes no turns. Its cross's sticks run diagonally, and have round ends.
+fn is_on_cross(point: Vector, marked: Wheel, axle: Vector, zoom: F64) -> Bool {
+  marked.turns == 0 and point.distance_to(axle) <= 1.65 * cross_size(marked.radius, zoom)
+}
+
+// The jammed wheel whose cross is under the point, or the nearest if there are several.
+pub fn cross_at(point: Vector, wheels: [Wheel], axles: [Vector], zoom: F64) -> Size? {
+  require axles.size >= wheels.size
+
+  // A tap on a cross always means a jammed wheel, so it never jams another.
+  claim match result {
+    some(index) => index < wheels.size and is_on_cross(point, wheels[index], axles[index], zoom)
+    none => every index, other in wheels { not is_on_cross(point, other, axles[index], zoom) }
+  }
+
+  var under = List<Size>()
+  for index, marked in wheels {
+    if is_on_cross(point, marked, axles[index], zoom) { under.push(index) }
+  }
+
+  under.min_by(index => point.distance_to(axles[index]))
+}
+
+// It's the smallest wheel around the point, unless the nearest rim is a smaller one's, and within
 // `reach`. A larger wheel's rim mustn't win, since that runs through the middle of the wheel that
 // it carries.
 pub fn wheel_at(point: Vector, wheels: [Wheel], axles: [Vector], reach: F64) -> Size? {

@@ -31,7 +31,9 @@ pub live sketch: Stroke? = if @press is some(held) and not held.line.is_tap {
 fn on_wall(event: PointerEvent) -> Vector { Vector(event.x, event.y) * (wall_size / event.width) }
 
 fn wheel_at(point: Vector) -> Size? {
-  aim.wheel_at(lens.point_under(point), lens.drawn_wheels, studio.pose.axles, reach / lens.zoom)
+  aimed = lens.point_under(point)
+  aim.cross_at(aimed, lens.drawn_wheels, studio.pose.axles, lens.zoom)
+    else aim.wheel_at(aimed, lens.drawn_wheels, studio.pose.axles, reach / lens.zoom)
 }
 
 pub fn put_down(event: PointerEvent) {

@@ -1,5 +1,6 @@
 // The chain of wheels, as it stands at this moment.
 import math { pi }
+import ../rules/aim
 import ../rules/vector { Vector }
 import ../state/hand
 import ../state/lens
@@ -44,13 +45,13 @@ pub view Cartwheel(radius: F64, zoom: F64 = 1.0) {
   <circle class="axle" r={@timber * 1.4}/>
 }
 
-// Two crossed sticks through the spokes, which are big enough to find on the smallest wheel.
+// Two crossed sticks through the spokes.
 view Wedge(radius: F64) {
   <path
     class="wedge"
     d="M-1-1L1 1M-1 1L1-1"
     stroke-width="0.45"
-    transform="scale({(radius * 0.3).clamp(4.0 / lens.zoom, 14.0)})"
+    transform="scale({aim.cross_size(radius, lens.zoom)})"
   />
 }
 
