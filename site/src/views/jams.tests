@@ -201,3 +201,12 @@ test "with every wheel jammed, the brush stands still and the whole outline is g
   expect tab.texts(css(".report"))
     == ["3 wheels are jammed. Together, they pushed out the whole outline in gold."]
 }
+
+test "each bulge that's counted is painted, even one of a single point" {
+  tab = open_tab("/#clef")
+  tab.click(css("#wheel-7"))
+  expect tab.has_text(css(".report"), "the 8 bulges in gold")
+
+  // SVG paints nothing for a path with no second point.
+  expect tab.count(css(".bulge[d*=' ']")) == 8
+}
