@@ -2,7 +2,13 @@
 import ../rules/vector { Vector }
 
 pub fn pair(point: Vector) -> Text { "{short(point.x)},{short(point.y)}" }
-pub fn line(points: [Vector]) -> Text { "M{points.map(pair).join(" ")}" }
+
+// SVG paints nothing for a lone point, so that gets a stroke to itself, which shows as a dot.
+pub fn line(points: [Vector]) -> Text {
+  if points is [lone] { return "M{pair(lone)} {pair(lone)}" }
+  "M{points.map(pair).join(" ")}"
+}
+
 pub fn ring(points: [Vector]) -> Text { "{line(points)}Z" }
 pub fn translate(point: Vector) -> Text { "translate({pair(point)})" }
 pub fn rotate(radians: F64) -> Text { "rotate({short(radians.to_degrees())})" }
