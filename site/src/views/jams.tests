@@ -1,10 +1,12 @@
-import test_tabs { css, open_tab, wait }
+import test_tabs { BrowserTab, css, open_tab, wait }
 import ../reading {
   attribute, axle, degrees, doodle_path, draw, is_circle, numbers, open_fine_cat, open_square, path,
   position, slide_to, square_path, tap_wall, triangle,
 }
 import ../rules/fit { Fit }
+import ../rules/link
 import ../rules/presets { Preset }
+import ../rules/shapes { polygon }
 import ../rules/vector { Vector }
 
 with test_tabs
@@ -209,4 +211,22 @@ test "each bulge that's counted is painted, even one of a single point" {
 
   // SVG paints nothing for a path with no second point.
   expect tab.count(css(".bulge[d*=' ']")) == 8
+}
+
+// The gold shows only where the mask has its white rectangle.
+fn expect_gold_uncut(tab: BrowserTab) {
+  [left, top, width, height] = ["x", "y", "width", "height"].map(
+    name => numbers(tab.attribute(css("mask rect"), name) else "0")[0]
+  ) else panic("there are four names")
+  for point in path(tab, ".bulge-fill") {
+    expect left <= point.x <= left + width and top <= point.y <= top + height
+  }
+}
+
+test "a close-up shows the gold that's past the wall's edge" {
+  tab = open_tab("/#{link.encode(polygon([(0, 0), (640, 0), (640, 640), (0, 640)]))}")
+  slide_to(tab, 1400)
+  tab.click(css("#wheel-0"))
+  tab.click("Close-up")
+  expect_gold_uncut(tab)
 }
