@@ -230,3 +230,13 @@ test "a close-up shows the gold that's past the wall's edge" {
   tab.click("Close-up")
   expect_gold_uncut(tab)
 }
+
+test "no gold is cut off, whichever corner a doodle fills and however rough its picture is" {
+  (x, y) = (each(0, 640), each(0, 640))
+  tab = open_tab("/#{link.encode(polygon([(x, y), (640 - x, y), (x, 640 - y)]))}")
+  tab.click(css("#wheel-0"))
+  for limit in [4000, 2000, 1000, 500, 200] {
+    slide_to(tab, limit)
+    expect_gold_uncut(tab)
+  }
+}
