@@ -69,8 +69,12 @@ view Sketch(line: Stroke) {
 }
 
 view Bulges(loss: Loss) {
-  <mask id="outside-core" maskUnits="userSpaceOnUse">
-    <rect width={wall_size} height={wall_size} fill="white"/>
+  // The picture may run off the wall, but none of it is more than its span from its start.
+  live start = loss.whole[0]
+  live reach = doodle.span(loss.whole) + 1.0
+
+  <mask id="outside-core">
+    <rect x={@start.x - @reach} y={@start.y - @reach} width={2.0 * @reach} height={2.0 * @reach} fill="white"/>
     <path d={svg.ring(loss.core)} fill="black"/>
   </mask>
   <path class="bulge-fill" d={svg.ring(loss.whole)} mask="url(#outside-core)"/>
