@@ -173,6 +173,12 @@ test "the keyboard moves along the rack, and jams" {
   expect tab.texts(css(".pegs [aria-pressed=true]")) == ["5 ↻"]
 }
 
+test "Alt+Left, which is the browser's Back, doesn't move along the rack" {
+  tab = open_square()
+  tab.press_in(second, "alt+left")
+  expect tab.is_focused(css("#wheel-1"))
+}
+
 test "a wheel lights up under the pointer, on the wall or in the rack" {
   tab = open_square()
   tab.hover(third)
