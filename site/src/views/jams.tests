@@ -179,6 +179,16 @@ test "Alt+Left, which is the browser's Back, doesn't move along the rack" {
   expect tab.is_focused(css("#wheel-1"))
 }
 
+test "the rack leaves any key that's pressed with Alt, Ctrl or Meta to the browser" {
+  tab = open_square()
+  for held in ["alt", "ctrl", "meta"] {
+    for name in ["left", "right", "home", "end", "pageup", "pagedown"] {
+      tab.press_in(second, "{held}+{name}")
+      expect tab.is_focused(second)
+    }
+  }
+}
+
 test "a wheel lights up under the pointer, on the wall or in the rack" {
   tab = open_square()
   tab.hover(third)
