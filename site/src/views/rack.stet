@@ -15,6 +15,8 @@ pub view Rack() {
   live tab_stop = if @last_focused < studio.wheels.size { @last_focused } else { 0 }
 
   fn move_focus(event: KeyEvent) {
+    // These are the browser's shortcuts, such as Back.
+    if event.alt or event.ctrl or event.meta { return }
     move = list_keys.move_for(event.key, :row) else return
     next = list_keys.item_after(move, @tab_stop, studio.wheels.size, :stop, _ => true) else return
     event.prevent_default()
