@@ -197,6 +197,15 @@ test "a wheel lights up under the pointer, on the wall or in the rack" {
   expect tab.count(css(".wheel.lit")) == 1 and tab.count(css(".wheel.lit:nth-child(1)")) == 1
 }
 
+test "a wheel that was taken off under the pointer isn't lit when it comes back" {
+  tab = open_square()
+  tab.point_at(css("#wheel-2"), 10.0, 10.0)
+  tab.press_in("Tolerance", "home")
+  tab.hover("Rest")
+  tab.press_in("Tolerance", "end")
+  expect tab.count(css(".wheel.lit")) == 0
+}
+
 test "a jam shows the wheel's bulges in gold, on the earlier picture" {
   tab = open_square()
   earlier = path(tab, ".picture")
