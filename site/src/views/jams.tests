@@ -206,6 +206,23 @@ test "a wheel that was taken off under the pointer isn't lit when it comes back"
   expect tab.count(css(".wheel.lit")) == 0
 }
 
+test "however the wheels come and go, the one that's lit is the one under the pointer" {
+  tab = open_square()
+  tab.click("Rest")
+  tab.click("Cat")
+  (is_by_slider, moves_away) = (each(true, false), each(true, false))
+  for nth in [1, 6] {
+    tab.point_at(css("#wheel-{nth - 1}"), 10.0, 10.0)
+    expect tab.count(css(".wheel.lit:nth-child({nth})")) == 1
+    if is_by_slider { tab.press_in("Tolerance", "home") } else { tab.back() }
+    tab.hover(if moves_away { css("h1") } else { css("#wheel-0") })
+    if is_by_slider { slide_to(tab, 500) } else { tab.forward() }
+
+    lit = if moves_away { 0 } else { 1 }
+    expect tab.count(css(".wheel.lit")) == lit and tab.count(css(".lit:first-child")) == lit
+  }
+}
+
 test "a jam shows the wheel's bulges in gold, on the earlier picture" {
   tab = open_square()
   earlier = path(tab, ".picture")
