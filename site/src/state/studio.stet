@@ -25,13 +25,20 @@ pub live pose = @rig.pose(walk.tick)
 pub fn mount(next: Doodle) {
   @drawn = next
   @rig = Machine(Fit(next), @rig.tolerance)
+  forget_missing_wheel()
   lens.set_close(false)
   walk.start_over()
 }
 
 pub fn set_tolerance(limit: Stray) {
   @rig.set_tolerance(limit)
+  forget_missing_wheel()
   walk.end_first_lap()
+}
+
+// A button that's taken from under the pointer never hears it leave.
+fn forget_missing_wheel() {
+  if @pointed_out is some(index) and index >= @rig.count() { @pointed_out = none }
 }
 
 pub fn point_out(index: Size?) { @pointed_out = index }
