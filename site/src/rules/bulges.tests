@@ -1,7 +1,8 @@
+import math { pi }
 import ./doodle { Doodle }
 import ./fit { Fit }
 import ./presets { Preset }
-import ./shapes { square }
+import ./shapes { distance_to_line, square }
 import ./wheel { Tick }
 
 fn loss_from(drawn: Doodle, index: Size, tick: Tick = 0) -> Loss {
@@ -30,4 +31,40 @@ test "the first wheel swells the picture all round" {
 
 test "a wheel's bulges don't depend on when it was jammed" {
   expect loss_from(square(), 2, tick: 123_456) == loss_from(square(), 2)
+}
+
+// Someone outside a fence, who looks along all of it, ends up not having turned round.
+fn is_outside(point: Vector, fence: [Vector]) -> Bool {
+  var swept = 0.0
+  for index in 1..fence.size {
+    turn = (fence[index] - point).angle() - (fence[index - 1] - point).angle()
+    swept += (turn + pi).floor_mod(2.0 * pi) - pi
+  }
+
+  swept.abs() < pi
+}
+
+// On so small a grid, points are often level with a fence's corners.
+fn on_grid(corners: [(u8, u8)]) -> List<Vector> {
+  corners.map(((x, y)) => Vector(F64(x % 9), F64(y % 9)))
+}
+
+test "the bulges are the runs of points outside a fence, however it crosses itself" (
+  corners: List<(u8, u8)>,
+  posts: List<(u8, u8)>,
+) {
+  fence = on_grid(posts + [posts.first() else return])
+  ring = on_grid(corners).filter(point => distance_to_line(point, fence) > 1e-6)
+  line = ring + [ring.first() else return]
+  outside = line.map(point => is_outside(point, fence))
+  found = stretches_outside(line, fence)
+  if not outside.has(false) {
+    expect found == [line]
+    return
+  }
+
+  starts = List.filled_by(ring.size, index => outside[index + 1] and not outside[index])
+  expect found.size == starts.count(it => it)
+  expect found.sum(it => Int(it.size)) == outside[1..].count(it => it)
+  expect found.all(bulge => bulge.all(point => is_outside(point, fence)))
 }
