@@ -98,6 +98,8 @@ fn measure(target: Target, wheels: [Wheel]) -> List<Stray> {
   for done, wheel in wheels {
     invariant identical(picture, chain.picture(target.hub, wheels[..done]))
     invariant strays.size == done + 1
+
+    // Each count so far has its stray.
     invariant every count, worst in strays { is_worst_stray(target, wheels[..count], worst) }
 
     picture = List.filled_by(

@@ -74,7 +74,13 @@ view Bulges(loss: Loss) {
   live reach = doodle.span(loss.whole) + 1.0
 
   <mask id="outside-core">
-    <rect x={@start.x - @reach} y={@start.y - @reach} width={2.0 * @reach} height={2.0 * @reach} fill="white"/>
+    <rect
+      x={@start.x - @reach}
+      y={@start.y - @reach}
+      width={2.0 * @reach}
+      height={2.0 * @reach}
+      fill="white"
+    />
     <path d={svg.ring(loss.core)} fill="black"/>
   </mask>
   <path class="bulge-fill" d={svg.ring(loss.whole)} mask="url(#outside-core)"/>
