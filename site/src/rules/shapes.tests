@@ -1,5 +1,6 @@
 // Doodles that several files' tests share.
 import codec
+import crc
 import ./doodle { Doodle }
 import ./vector { Vector }
 
@@ -73,11 +74,19 @@ pub fn distance_to_line(point: Vector, line: [Vector]) -> F64 {
 }
 
 // This runs from (100, 300) to (500, 300) and back.
-pub fn shuttle_link(times: Size) -> Text {
+pub fn shuttle_link(times: Size) -> Text { bare_link([(100, 300), (500, 300)], times) }
+
+// A link to a line that goes round these corners so many times. It has no checksum.
+pub fn bare_link(corners: [(Int, Int)], times: Size) -> Text {
   var bytes = List<u8>()
   for _ in 0..times {
-    for coordinate in [100, 300, 500, 300] { bytes.put_be16(u16(coordinate)) }
+    for (x, y) in corners {
+      bytes.put_be16(u16(x))
+      bytes.put_be16(u16(y))
+    }
   }
 
   codec.base64_url(bytes)
 }
+
+pub fn with_checksum(body: Str) -> Text { "{crc.crc32(0, body).hex(8)}.{body}" }

@@ -1,9 +1,12 @@
 import test_tabs { css, open_tab }
 import ../reading { doodle_path, draw, open_square, path, square_path, triangle, triangle_path }
 import ../rules/link
-import ../rules/shapes { polygon, shuttle_link }
+import ../rules/shapes { polygon, shuttle_link, with_checksum }
 
 with test_tabs
+
+const unreadable = "The doodle in that link couldn’t be read."
+const too_long = "The doodle in that link is too long for the wheels to follow."
 
 test "a reload keeps the doodle, and Back brings back the one before" {
   tab = open_square()
@@ -34,7 +37,7 @@ test "a friend who opens the link sees the same doodle" {
 
 test "a broken link says so, and shows the cat" {
   tab = open_tab("/#oops")
-  expect tab.is_visible("The doodle in that link couldn’t be read.")
+  expect tab.is_visible(unreadable)
   expect tab.texts(css(".gallery [aria-pressed=true]")) == ["Cat"]
 }
 
@@ -42,6 +45,16 @@ test "a link whose line would get no wheels is refused like a broken one" {
   tab = open_tab("/#{shuttle_link(512)}")
   expect tab.is_visible("The doodle in that link couldn’t be read.")
   expect tab.texts(css(".gallery [aria-pressed=true], .count")) == ["Cat", "33 wheels"]
+}
+
+test "a link that runs to and fro 512 times is too long, unless its checksum is wrong" {
+  tab = open_tab("/#star")
+  (text, message) =
+    each((with_checksum(shuttle_link(512)), too_long), ("00000000.{shuttle_link(512)}", unreadable))
+  tab.visit("/#{text}")
+  expect tab.is_visible(message) and tab.count(css(".toast")) == 1
+  expect tab.texts(css(".gallery [aria-pressed=true]")) == ["Star"] and tab.address() == "/#star"
+  expect tab.count(css(".gallery button")) == 6
 }
 
 test "after a broken link, Copy link shares the doodle that's on the wall" {
