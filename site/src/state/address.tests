@@ -1,7 +1,7 @@
 import test_tabs { css, open_tab }
 import ../reading { doodle_path, draw, open_square, path, square_path, triangle, triangle_path }
 import ../rules/link
-import ../rules/shapes { polygon, shuttle_link, with_checksum }
+import ../rules/shapes { bare_link, polygon, shuttle_link, with_checksum }
 
 with test_tabs
 
@@ -55,6 +55,24 @@ test "a link that runs to and fro 512 times is too long, unless its checksum is 
   expect tab.is_visible(message) and tab.count(css(".toast")) == 1
   expect tab.texts(css(".gallery [aria-pressed=true]")) == ["Star"] and tab.address() == "/#star"
   expect tab.count(css(".gallery button")) == 6
+}
+
+test "a refused link is called too long just when it's whole, and the wheels can't follow it" {
+  square = [(100, 120), (500, 120), (500, 520), (100, 520)]
+  (body, if_whole) = each(
+    (shuttle_link(256), too_long),
+    (bare_link(square, 128), too_long),
+    (bare_link([(200, 300), (500, 300), (100, 300)], 128), too_long),
+    (bare_link([(100, 300), (139, 300)], 512), unreadable),
+    (bare_link([(100, 300)], 1), unreadable),
+    (bare_link(square, 501), unreadable),
+  )
+
+  whole = with_checksum(body)
+  (text, message): (Text, Text) =
+    each((whole, if_whole), (body, if_whole), (whole[..whole.size - 1], unreadable))
+  tab = open_tab("/#{text}")
+  expect tab.is_visible(message) and tab.count(css(".toast")) == 1
 }
 
 test "after a broken link, Copy link shares the doodle that's on the wall" {
