@@ -30,10 +30,18 @@ fn checked_body(text: Str) -> Str? {
   if sum == checksum(body) { body } else { none }
 }
 
-pub fn decode(text: Str) -> Doodle? {
+pub type Refusal = unreadable | too_long
+
+pub fn decode(text: Str) -> Doodle fails Refusal {
   if text.is_empty() { return Preset.cat.doodle() }
   if Preset.from_name(text) is some(preset) { return preset.doodle() }
 
+  corners = corners_in(text) else fail Refusal.unreadable
+  if doodle.is_too_small(corners) { fail Refusal.unreadable }
+  Doodle.of(corners) else fail Refusal.too_long
+}
+
+fn corners_in(text: Str) -> List<Vector>? {
   bytes = try codec.from_base64(try checked_body(text))
   if bytes.size > 4 * most_points { return none }
   var corners = List<Vector>()
@@ -41,5 +49,5 @@ pub fn decode(text: Str) -> Doodle? {
     corners.push(Vector(F64(try bytes.be16(at)), F64(try bytes.be16(at + 2))))
   }
 
-  Doodle.of(corners)
+  corners
 }

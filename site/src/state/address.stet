@@ -18,14 +18,19 @@ pub fn go_to(drawn: Doodle) {
 task follow_address {
   restart on router.fragment()
 
-  drawn = link.decode(router.fragment()) else {
-    toasts.show("The doodle in that link couldn’t be read.", kind: :warning)
+  drawn = link.decode(router.fragment()) catch refusal {
+    toasts.show(words_for(refusal), kind: :warning)
     router.replace("#{link.encode(studio.drawn)}")
     return
   }
 
   if Preset.all.all(preset => preset.doodle() != drawn) { @own = drawn }
   if drawn != studio.drawn { studio.mount(drawn) }
+}
+
+table words_for(refusal: link.Refusal) -> Str {
+  :unreadable => "The doodle in that link couldn’t be read."
+  :too_long   => "The doodle in that link is too long for the wheels to follow."
 }
 
 pub action copy_link() {

@@ -41,9 +41,9 @@ test "a broken link says so, and shows the cat" {
   expect tab.texts(css(".gallery [aria-pressed=true]")) == ["Cat"]
 }
 
-test "a link whose line would get no wheels is refused like a broken one" {
+test "a link whose line would get no wheels is refused as too long" {
   tab = open_tab("/#{shuttle_link(512)}")
-  expect tab.is_visible("The doodle in that link couldn’t be read.")
+  expect tab.is_visible(too_long)
   expect tab.texts(css(".gallery [aria-pressed=true], .count")) == ["Cat", "33 wheels"]
 }
 
@@ -107,6 +107,6 @@ test "however you move about, the address holds the doodle that's on the wall" {
     }
 
     address = tab.address()
-    expect link.decode(address.cut('#').1 else "")?.corners == path(tab, ".doodle")
+    expect link.decode(address.cut('#').1 else "").corners == path(tab, ".doodle")
   }
 }
