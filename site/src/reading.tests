@@ -81,6 +81,14 @@ pub fn tap_wall(tab: BrowserTab, point: Vector) {
 
 pub fn doodle_path(tab: BrowserTab) -> Text { attribute(tab, ".doodle", "d") }
 
+// The paths of the thumbnails that follow the six presets.
+pub fn own_paths(tab: BrowserTab) -> List<Text> {
+  List.filled_by(
+    tab.count(css(".gallery button")) - 6,
+    index => attribute(tab, ".gallery button:nth-child({index + 7}) path", "d"),
+  )
+}
+
 pub const triangle = [(100, 100), (500, 150), (250, 450)]
 pub const triangle_path = "M100,100 500,150 250,450Z"
 pub const square_path = "M120,120 520,120 520,520 120,520Z"

@@ -1,5 +1,7 @@
 import test_tabs { css, open_tab }
-import ../reading { doodle_path, draw, open_square, path, square_path, triangle, triangle_path }
+import ../reading {
+  doodle_path, draw, open_square, own_paths, path, square_path, triangle, triangle_path,
+}
 import ../rules/link
 import ../rules/shapes { bare_link, polygon, shuttle_link, with_checksum }
 
@@ -24,6 +26,23 @@ test "your own doodle waits in the gallery while you try a preset" {
   tab.click("Star")
   tab.click("Yours")
   expect doodle_path(tab) == triangle_path
+}
+
+test "both of two doodles are on offer after Back, a preset and a reload" {
+  tab = open_square()
+  tab.click("Rest")
+  draw(tab, triangle)
+  draw(tab, [(100, 300), (500, 300)])
+  tab.back()
+  tab.click("Star")
+  tab.reload()
+  expect tab.texts(css(".gallery [aria-pressed=true]")) == ["Star"]
+  expect own_paths(tab) == ["M100,300 500,300Z", triangle_path]
+
+  tab.click("Yours 2")
+  expect doodle_path(tab) == triangle_path
+  expect tab.texts(css(".gallery [aria-pressed=true]")) == ["Yours 2"]
+  expect own_paths(tab) == ["M100,300 500,300Z", triangle_path]
 }
 
 test "a friend who opens the link sees the same doodle" {
