@@ -1,9 +1,11 @@
-import test_tabs { css, open_tab }
+import random
+import test_tabs { BrowserTab, css, open_tab }
 import ../reading {
   doodle_path, draw, open_square, own_paths, path, square_path, triangle, triangle_path,
 }
 import ../rules/link
 import ../rules/shapes { bare_link, polygon, shuttle_link, with_checksum }
+import ../views/svg
 
 with test_tabs
 
@@ -110,22 +112,49 @@ test "after a broken link, a reload keeps the doodle that's on the wall" {
 
 type Move = choose_star | choose_square | paste_link | paste_broken_link | back | reload
 
+fn make(move: Move, tab: BrowserTab, pasted: Doodle) {
+  match move {
+    :choose_star => tab.click("Star")
+    :choose_square => tab.click("Square")
+    :paste_link => tab.visit("/#{link.encode(pasted)}")
+    :paste_broken_link => tab.visit("/#oops")
+    :back => if tab.address() != "/" { tab.back() }
+    :reload => tab.reload()
+  }
+}
+
 test "however you move about, the address holds the doodle that's on the wall" {
   set_time_limit(120s)
   tab = open_tab("/")
 
   // Each kind of move follows each other kind.
   for move in Move.all.flat_map(first => Move.all.flat_map(second => [first, second])) {
-    match move {
-      :choose_star => tab.click("Star")
-      :choose_square => tab.click("Square")
-      :paste_link => tab.visit("/#{link.encode(polygon(triangle))}")
-      :paste_broken_link => tab.visit("/#oops")
-      :back => if tab.address() != "/" { tab.back() }
-      :reload => tab.reload()
-    }
-
+    make(move, tab, polygon(triangle))
     address = tab.address()
     expect link.decode(address.cut('#').1 else "").corners == path(tab, ".doodle")
   }
+}
+
+test "however two tabs move about, both offer the six newest doodles that either has shown" {
+  set_time_limit(120s)
+  tabs = [open_tab("/"), open_tab("/")]
+  presets = Preset.all.map(it => svg.ring(it.doodle().corners))
+  var dice = random.new(1), newest = List<Text>(), pushed_out = 0
+  for _ in 0..50 {
+    tab = tabs[dice.below(2)]
+    move = if dice.below(3) == 0 { Move.paste_link } else { Move.all[dice.below(Move.all.size)] }
+    before = doodle_path(tab)
+    make(move, tab, polygon([(100, 100), (500, 150), (50 * dice.below(10), 450)]))
+
+    shown = doodle_path(tab)
+    if (shown != before or move == :reload) and not presets.has(shown) and not newest.has(shown) {
+      newest.insert(0, shown)
+      if newest.size > 6 { pushed_out += 1 }
+      newest.truncate(6)
+    }
+
+    for each_tab in tabs { expect own_paths(each_tab) == newest }
+  }
+
+  expect pushed_out >= 3
 }
