@@ -25,6 +25,8 @@ pub fn Preset.doodle(self) -> Doodle {
   Doodle.of(corners) else panic("a preset is too small")
 }
 
+pub fn is_preset(drawn: Doodle) -> Bool { Preset.all.any(preset => preset.doodle() == drawn) }
+
 fn star_corner(index: Int) -> Vector {
   reach = if index % 2 == 0 { 245.0 } else { 105.0 }
   Vector(320.0, 340.0) + Vector.polar(reach, F64(index) * pi / 5.0 - pi / 2.0)

@@ -5,14 +5,16 @@ import router
 import widgets/toasts
 import ../rules/doodle { Doodle }
 import ../rules/link
-import ../rules/presets { Preset }
+import ../rules/presets
+import ./shelf
 import ./studio
 
-// The latest doodle that wasn't a preset.
-pub var own: Doodle? = none
+// Whether the wall has had a doodle that isn't a preset, since the page was loaded.
+pub var has_shown_own = false
 
 pub fn go_to(drawn: Doodle) {
-  if drawn != studio.drawn { router.step("#{link.encode(drawn)}") }
+  // The doodle that's on the wall may have left the gallery, and been drawn again.
+  if drawn == studio.drawn { shelf.keep(drawn) } else { router.step("#{link.encode(drawn)}") }
 }
 
 task follow_address {
@@ -24,8 +26,11 @@ task follow_address {
     return
   }
 
-  if Preset.all.all(preset => preset.doodle() != drawn) { @own = drawn }
-  if drawn != studio.drawn { studio.mount(drawn) }
+  // A refused link leads back to the wall's doodle, and that doesn't count as opening it.
+  if drawn == studio.drawn { return }
+  if not presets.is_preset(drawn) { @has_shown_own = true }
+  shelf.keep(drawn)
+  studio.mount(drawn)
 }
 
 table words_for(refusal: link.Refusal) -> Str {

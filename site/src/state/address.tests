@@ -4,6 +4,7 @@ import ../reading {
   doodle_path, draw, open_square, own_paths, path, square_path, triangle, triangle_path,
 }
 import ../rules/link
+import ../rules/presets { Preset }
 import ../rules/shapes { bare_link, polygon, shuttle_link, with_checksum }
 import ../views/svg
 
@@ -23,10 +24,10 @@ test "a reload keeps the doodle, and Back brings back the one before" {
 
 test "your own doodle waits in the gallery while you try a preset" {
   tab = open_square()
-  expect not tab.is_visible("Yours")
+  expect not tab.is_visible("Yours 1")
   draw(tab, triangle)
   tab.click("Star")
-  tab.click("Yours")
+  tab.click("Yours 1")
   expect doodle_path(tab) == triangle_path
 }
 
@@ -138,16 +139,18 @@ test "however you move about, the address holds the doodle that's on the wall" {
 test "however two tabs move about, both offer the six newest doodles that either has shown" {
   set_time_limit(120s)
   tabs = [open_tab("/"), open_tab("/")]
-  presets = Preset.all.map(it => svg.ring(it.doodle().corners))
+  ready_made = Preset.all.map(it => svg.ring(it.doodle().corners))
   var dice = random.new(1), newest = List<Text>(), pushed_out = 0
   for _ in 0..50 {
     tab = tabs[dice.below(2)]
-    move = if dice.below(3) == 0 { Move.paste_link } else { Move.all[dice.below(Move.all.size)] }
+    move = if dice.below(2) == 0 { Move.paste_link } else { Move.all[dice.below(Move.all.size)] }
     before = doodle_path(tab)
-    make(move, tab, polygon([(100, 100), (500, 150), (50 * dice.below(10), 450)]))
+    make(move, tab, polygon([(100, 100), (500, 150), (50 * dice.below(13), 450)]))
 
     shown = doodle_path(tab)
-    if (shown != before or move == :reload) and not presets.has(shown) and not newest.has(shown) {
+    if (shown != before or move == :reload)
+        and not ready_made.has(shown)
+        and not newest.has(shown) {
       newest.insert(0, shown)
       if newest.size > 6 { pushed_out += 1 }
       newest.truncate(6)

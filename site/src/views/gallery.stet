@@ -2,6 +2,7 @@
 import ../rules/doodle { Doodle, wall_size }
 import ../rules/presets { Preset }
 import ../state/address
+import ../state/shelf
 import ../state/studio
 import ./svg
 
@@ -13,7 +14,9 @@ pub view Gallery() {
       for preset in Preset.all {
         <Thumbnail label={preset.label} shown={preset.doodle()}/>
       }
-      if address.own is some(own) { <Thumbnail label="Yours" shown={own}/> }
+      for index, own in shelf.own.doodles key index {
+        <Thumbnail label="Yours {index + 1}" shown={own}/>
+      }
     </div>
   </section>
 }

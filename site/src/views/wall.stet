@@ -30,7 +30,7 @@ pub view Wall() {
       <g class.close={lens.is_close} transform="{svg.translate(lens.shift)} scale({lens.zoom})">
         <Mural/>
       </g>
-      if address.own is none and studio.jammed.is_empty() and not lens.is_close {
+      if not address.has_shown_own and studio.jammed.is_empty() and not lens.is_close {
         <text class="invitation" x={wall_size / 2.0} y="618">
           "Drag on the wall to draw your own"
         </text>
