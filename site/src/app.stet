@@ -1,3 +1,4 @@
+import widgets/dialog
 import widgets/toasts
 import ./state/hand
 import ./views/gallery { Gallery }
@@ -23,6 +24,7 @@ view Page() {
       <Tuner/>
       <Jams/>
     </div>
+    <dialog.ConfirmDialog/>
     <toasts.ToastList/>
   </main>
 }

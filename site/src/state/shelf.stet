@@ -39,6 +39,12 @@ pub fn keep(drawn: Doodle) {
   }
 }
 
+pub fn forget_all() {
+  for name in stored_names() { _ = Storage.set(:local, name, none) }
+  @unsaved.clear()
+  read_again()
+}
+
 fn stored_names() -> List<Text> {
   Storage.keys(:local).filter(name => name.starts_with(prefix))
 }

@@ -103,3 +103,53 @@ test "what's stored but can't be read is skipped, and the rest are kept" {
   tab.reload()
   expect own_paths(tab) == paths([4, 3, 1])
 }
+
+fn forget(tab: BrowserTab) {
+  tab.click("Forget mine")
+  tab.click("Forget")
+}
+
+test "Forget mine asks first, and then empties both tabs' galleries and leaves their walls" {
+  set_time_limit(120s)
+  (first, second) = (open_at_rest(), open_at_rest())
+  expect not first.is_visible("Forget mine")
+  draw(first, corners(1))
+  draw(second, corners(2))
+  first.reload()
+  expect own_paths(first) == paths([2, 1])
+
+  first.click("Forget mine")
+  first.click("Cancel")
+  expect own_paths(first) == paths([2, 1])
+
+  forget(first)
+  expect own_paths(first).is_empty() and own_paths(second).is_empty()
+  expect [doodle_path(first), doodle_path(second)] == paths([1, 2])
+  expect first.is_focused(css(".panel section:first-child"))
+}
+
+test "forgotten doodles, stored or not, stay away through a refused link and a new doodle" {
+  tab = open_tab("/#{link_to(1)}")
+  tab.set_storage_full(true)
+  open_links(tab, [2])
+  forget(tab)
+  tab.visit("/#oops")
+  expect own_paths(tab).is_empty() and tab.stored_keys(:local).is_empty()
+  open_links(tab, [3])
+  expect own_paths(tab) == paths([3])
+}
+
+test "a forgotten doodle is kept again if it's drawn again, or its address is loaded" {
+  tab = open_tab("/#{link_to(1)}")
+  tab.click("Rest")
+  forget(tab)
+  if each(true, false) { draw(tab, corners(1)) } else { tab.reload() }
+  expect own_paths(tab) == paths([1])
+}
+
+test "forgetting leaves alone what else the site has stored" {
+  tab = open_tab("/#{link_to(1)}")
+  tab.store(:local, "theme", "dark")
+  forget(tab)
+  expect tab.stored_keys(:local) == ["theme"]
+}

@@ -2,3 +2,4 @@
 button[aria-pressed="true"] { border-color: var(--paint); color: var(--paint) }
 svg { width: 100%; max-width: 2.75rem; height: auto }
 path { fill: none; stroke: currentColor; stroke-width: 26; stroke-linejoin: round }
+.forget { justify-self: end }
