@@ -6,7 +6,7 @@ import ../reading {
 import ../rules/fit { Fit }
 import ../rules/link
 import ../rules/presets { Preset }
-import ../rules/shapes { polygon }
+import ../rules/shapes { distance_to_line, polygon }
 import ../rules/vector { Vector }
 
 with test_tabs
@@ -123,6 +123,19 @@ test "the gold is what lies outside the other wheels' picture" {
   tab.click(second)
   expect path(tab, ".bulge-fill") == earlier
   expect is_circle(path(tab, "mask path"), Vector(320.0, 320.0), 229.27)
+}
+
+test "with the cat's third wheel jammed, the gold ends on the blue line" {
+  tab = open_tab("/")
+  tab.click("Rest")
+  tab.click(css("#wheel-2"))
+  wait(500ms)
+  blue = path(tab, ".picture")
+
+  // A bulge's outline stops at its last point that's outside, and points are about 2 apart.
+  gold = path(tab, ".earlier + .bulge")
+  for end in [gold[0], gold[gold.size - 1]] { expect distance_to_line(end, blue) < 2.0 }
+  expect path(tab, "mask path") == blue
 }
 
 test "a jam late in a long chain takes out just that wheel, and freeing puts it back" {
