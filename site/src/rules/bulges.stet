@@ -16,6 +16,9 @@ pub fn Loss.new(rig: Machine) -> Loss {
     rig.wheels().filter(it => it.turns != 0),
   )
 
+  // The gold is measured from the very line that's painted.
+  claim identical(result.core, rig.picture())
+
   whole = chain.picture(rig.hub(), rig.fit.wheels[..rig.count()])
   core = chain.picture(rig.hub(), rig.wheels().filter(it => it.turns != 0))
   Loss { whole, core, bulges: stretches_outside(whole, core) }
