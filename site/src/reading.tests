@@ -60,6 +60,12 @@ pub fn position(tab: BrowserTab, selector: Str) -> Vector {
   Vector(found[0], found[1])
 }
 
+pub fn rope_end(tab: BrowserTab) -> Vector {
+  angle = numbers(attribute(tab, ".rope", "transform"))[2].to_radians()
+  length = numbers(attribute(tab, ".pulley[cx]", "cx"))[0]
+  position(tab, ".rope") + Vector.polar(length, angle)
+}
+
 // Presses at the first corner and drags through the rest, without letting go.
 pub fn trace_out(tab: BrowserTab, corners: [(Int, Int)]) {
   for index, (x, y) in corners {

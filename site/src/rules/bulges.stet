@@ -4,8 +4,7 @@ import ./machine { Machine }
 import ./vector { Vector }
 
 // `whole` is the picture with every wheel free, and `core` is what the unjammed wheels draw by
-// themselves. A bulge is a stretch of the first that lies outside the second. The brush draws the
-// core too, but pushed aside by the stuck arms, and that depends on when each was jammed.
+// themselves. A bulge is a stretch of the first that lies outside the second.
 pub data Loss { whole: List<Vector>, core: List<Vector>, bulges: List<List<Vector>> }
 
 pub fn Loss.new(rig: Machine) -> Loss {
@@ -19,8 +18,8 @@ pub fn Loss.new(rig: Machine) -> Loss {
   // The gold is measured from the very line that's painted.
   claim identical(result.core, rig.picture())
 
-  whole = chain.picture(rig.hub(), rig.fit.wheels[..rig.count()])
-  core = chain.picture(rig.hub(), rig.wheels().filter(it => it.turns != 0))
+  whole = chain.picture(rig.fit.target.hub, rig.fit.wheels[..rig.count()])
+  core = rig.picture()
   Loss { whole, core, bulges: stretches_outside(whole, core) }
 }
 

@@ -25,7 +25,6 @@ pub fn Machine.new(take fitted: Fit, limit: Stray) -> Machine {
 }
 
 pub fn Machine.count(self) -> Size { @jams.size }
-pub fn Machine.hub(self) -> Vector { @fit.target.hub }
 pub fn Machine.is_jammed(self, index: Size) -> Bool { @jams[index] is not none }
 
 pub spec fn Machine.is_free(self) -> Bool {
@@ -63,9 +62,26 @@ pub fn Machine.wheels(self) -> List<Wheel> {
   })
 }
 
-// The line that's painted on the wall.
+fn Machine.turning(self) -> List<Wheel> {
+  claim identical(result, @wheels().filter(it => it.turns != 0))
+  claim if @is_free() { identical(result, @wheels()) }
+
+  @wheels().filter(it => it.turns != 0)
+}
+
+// Where the first axle is. The stuck arms would shove the picture aside, so the whole machine sits
+// back by as much.
+pub fn Machine.hub(self) -> Vector {
+  spec stuck = @wheels().filter(it => it.turns == 0)
+  claim identical(result, @fit.target.hub - chain.end_of_chain(Vector {}, stuck, 0))
+  claim if @is_free() { identical(result, @fit.target.hub) }
+
+  @fit.target.hub - chain.brush(Vector {}, @wheels().filter(it => it.turns == 0), 0)
+}
+
+// The line that's painted on the wall, which is what the unjammed wheels draw by themselves.
 pub fn Machine.picture(self) -> List<Vector> {
-  claim chain.is_picture_of(result, @fit.target.hub, @wheels())
+  claim chain.is_picture_of(result, @fit.target.hub, @turning())
   claim identical(result[chain.picture_steps], result[0])
 
   // The stray that the page reports is this very line's, and is within the tolerance unless there's
@@ -80,22 +96,29 @@ pub fn Machine.picture(self) -> List<Vector> {
     fit.retraces(@fit.target, result, @tolerance)
   }
 
-  chain.picture(@hub(), @wheels())
+  chain.picture(@fit.target.hub, @turning())
 }
 
 // Where each mounted wheel's axle is at some moment, and where the brush is.
 pub data Pose { axles: List<Vector>, brush: Vector }
 
 pub fn Machine.pose(self, tick: Tick) -> Pose {
-  claim identical(result.brush, chain.end_of_chain(@fit.target.hub, @wheels(), tick))
+  claim identical(result.brush, chain.end_of_chain(@fit.target.hub, @turning(), tick))
+  claim if @is_free() {
+    identical(result.brush, chain.end_of_chain(@hub(), @wheels(), tick))
+  }
+
   claim result.axles.size == @jams.size
   claim every index, axle in result.axles {
-    identical(axle, chain.end_of_chain(@fit.target.hub, @wheels()[..index], tick))
+    identical(axle, chain.end_of_chain(@hub(), @wheels()[..index], tick))
   }
 
   var axles = chain.axles(@hub(), @wheels(), tick)
-  brush = axles.pop() else panic("a chain always has an end")
-  Pose { axles, brush }
+  axles.truncate(@count())
+
+  // The stuck arms and the sitting back cancel out. Leaving out both keeps rounding from taking the
+  // brush off the picture.
+  Pose { axles, brush: chain.brush(@fit.target.hub, @turning(), tick) }
 }
 
 // The brush passes through each point of the picture in turn, whichever wheels are jammed.
@@ -143,25 +166,30 @@ pub fn Machine.free_all(edit self) {
 }
 
 // No jam or slide changes the fit. So whatever mix of them came between, once every wheel is free
-// and the slider is back where it was, the picture is too.
+// and the slider is back where it was, the machine and its picture are too.
 pub proof fn free_machines_agree(before: Machine, after: Machine) {
   require identical(after.fit, before.fit) and after.tolerance == before.tolerance
   require before.is_free() and after.is_free()
 
   claim identical(after, before) and identical(after.picture(), before.picture())
+  claim every tick: Tick { identical(after.pose(tick), before.pose(tick)) }
 }
 
 // The two below state rules about several calls for the prover, and the page never runs them.
-pub fn jamming_leaves_brush(before: Machine, index: Size, tick: Tick) -> ProofOnly<Bool> {
+pub fn jamming_leaves_arms(before: Machine, index: Size, tick: Tick) -> ProofOnly<Bool> {
   require index < before.count() and not before.is_jammed(index)
 
   claim result
 
   var after = copy before
   after.toggle(index, tick)
-  (earlier, later) = (before.pose(tick), after.pose(tick))
-  proof chain.same_arms_same_end(before.hub(), before.wheels(), after.wheels(), tick)
-  proof_only(identical(later.brush, earlier.brush))
+
+  // Until the hub moves, the chain ends where it did.
+  hub = before.hub()
+  (earlier, later) =
+    (chain.brush(hub, before.wheels(), tick), chain.brush(hub, after.wheels(), tick))
+  proof chain.same_arms_same_end(hub, before.wheels(), after.wheels(), tick)
+  proof_only(identical(later, earlier))
 }
 
 pub fn freeing_restores(

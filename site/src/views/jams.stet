@@ -8,9 +8,7 @@ pub view Jams() {
     <h2>"Jam a wheel"</h2>
     <p class="report" class.muted={studio.jammed.is_empty()} role="status">{report()}</p>
     if not studio.jammed.is_empty() {
-      <p class="muted">
-        "The dots trace the earlier picture. The blue line is what’s left, shoved to one side by the jam."
-      </p>
+      <p class="muted">"The dots trace the earlier picture. The blue line is what’s left."</p>
       <button on.click={studio.free_all()}>
         if studio.jammed.size == 1 { "Free the wheel" } else { "Free them all" }
       </button>

@@ -33,7 +33,9 @@ test "a tap on the wall jams a wheel, and a second tap restores the picture" {
   // The second wheel's axle is at (158, 158), and the hand wobbles a little.
   draw(tab, [(172, 172), (176, 175)])
   expect tab.texts(css(".pegs [aria-pressed=true]")) == ["3 ↺"]
-  expect path(tab, ".picture") != earlier and position(tab, ".brush") == brush
+  expect path(tab, ".picture") != earlier
+  wait(500ms)
+  expect position(tab, ".brush").distance_to(brush + Vector(18.02, 18.02)) < 0.02
   expect doodle_path(tab) == square_path
 
   draw(tab, [(172, 172)])
@@ -108,7 +110,7 @@ test "a jammed wheel holds its angle, and is back in step once it's freed" {
   wait(1s)
   expect degrees(tab, 2) == held
 
-  // Only the first wheel turns, so the brush draws its circle, moved by the stuck arm.
+  // Only the first wheel turns, so the brush draws its circle, moved from the hub by the stuck arm.
   middle = axle(tab, 1) + Vector.polar(25.48, held.to_radians())
   expect is_circle(path(tab, ".picture"), middle, 229.27)
 

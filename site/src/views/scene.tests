@@ -1,5 +1,5 @@
 import test_tabs { css, open_tab, wait }
-import ../reading { attribute, degrees, numbers, open_square, position }
+import ../reading { attribute, degrees, numbers, open_square, position, rope_end }
 import ../rules/vector { Vector }
 
 with test_tabs
@@ -25,9 +25,5 @@ test "the donkey, the well wheel and a wheel of one turn keep in step" {
 }
 
 test "the rope runs to the chain's hub" {
-  tab = open_square()
-  angle = numbers(attribute(tab, ".rope", "transform"))[2].to_radians()
-  length = numbers(attribute(tab, ".pulley[cx]", "cx"))[0]
-  end = position(tab, ".rope") + Vector.polar(length, angle)
-  expect end.distance_to(Vector(320.0, 320.0)) < 0.2
+  expect rope_end(open_square()).distance_to(Vector(320.0, 320.0)) < 0.2
 }

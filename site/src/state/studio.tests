@@ -1,0 +1,79 @@
+import test_tabs { BrowserTab, css, open_tab, wait }
+import ../reading { axle, path, position, rope_end, slide_to, tap_wall }
+import ../rules/vector { Vector }
+
+with test_tabs
+
+const middle = Vector(320.0, 320.0)
+
+// It has 8 wheels. All of its arms point at the top left corner, so it only moves down the
+// diagonal.
+fn open_resting_square() -> BrowserTab {
+  tab = open_tab("/")
+  tab.click("Rest")
+  tab.click("Square")
+  tab
+}
+
+fn is_on_diagonal(point: Vector, at: F64) -> Bool {
+  point.x.is_near(at, 0.055) and point.y.is_near(at, 0.055)
+}
+
+fn toggle_and_wait(tab: BrowserTab, nth: Int, time: Duration = 500ms) {
+  tab.click(css("#wheel-{nth - 1}"))
+  wait(time)
+}
+
+test "a jam sets the machine back, and a tap where its cross now shows undoes that" {
+  tab = open_resting_square()
+  brush = position(tab, ".brush")
+  expect tab.count(css(".pegs button")) == 8 and is_on_diagonal(brush, 125.0)
+
+  toggle_and_wait(tab, 2)
+  expect is_on_diagonal(axle(tab, 1), 338.0) and rope_end(tab).distance_to(axle(tab, 1)) < 0.2
+  expect is_on_diagonal(position(tab, ".brush"), 143.1)
+  expect path(tab, ".picture")[0] == position(tab, ".brush")
+  expect path(tab, ".earlier")[0] == brush and tab.count(css(".bulge")) == 4
+  expect tab.is_visible("The dots trace the earlier picture. The blue line is what’s left.")
+
+  tap_wall(tab, axle(tab, 2))
+  wait(500ms)
+  expect axle(tab, 1) == middle and position(tab, ".brush") == brush
+}
+
+fn blue_and_gold(tab: BrowserTab) -> List<List<Vector>> {
+  [".picture", ".bulge-fill", "mask path", ".earlier + .bulge"].map(it => path(tab, it))
+}
+
+test "the blue line and the gold are the same, whenever the wheel was jammed" {
+  (early, late) = (open_resting_square(), open_resting_square())
+  toggle_and_wait(early, 2)
+  late.click("Amble")
+  wait(each(700ms, 2s))
+  toggle_and_wait(late, 2)
+  expect axle(late, 1).distance_to(middle).is_near(25.5, 0.05) and axle(late, 1) != axle(early, 1)
+  expect blue_and_gold(late) == blue_and_gold(early)
+}
+
+test "the machine comes forward as the slider takes its jammed wheels off" {
+  tab = open_resting_square()
+  toggle_and_wait(tab, 2)
+  toggle_and_wait(tab, 3)
+  expect is_on_diagonal(axle(tab, 1), 344.5)
+  slide_to(tab, 1000)
+  wait(500ms)
+  expect tab.count(css(".wheel")) == 2 and is_on_diagonal(axle(tab, 1), 338.0)
+  slide_to(tab, 1400)
+  wait(500ms)
+  expect tab.count(css(".wheel")) == 1 and axle(tab, 1) == middle
+  expect tab.count(css(".bulge, .bulge-fill")) == 0
+}
+
+test "a close-up follows the brush of a machine that sits far back" {
+  tab = open_resting_square()
+  toggle_and_wait(tab, 1)
+  expect is_on_diagonal(position(tab, ".wheel.jammed"), 482.1)
+  expect is_on_diagonal(position(tab, ".brush"), 287.2)
+  tab.click("Close-up")
+  expect is_on_diagonal(position(tab, ".brush") * 5.0 + position(tab, ".wall .close"), 320.0)
+}
