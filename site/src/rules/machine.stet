@@ -102,6 +102,10 @@ pub fn Machine.picture(self) -> List<Vector> {
 // Where each mounted wheel's axle is at some moment, and where the brush is.
 pub data Pose { axles: List<Vector>, brush: Vector }
 
+pub fn Pose.moved_by(self, step: Vector) -> Pose {
+  Pose { axles: @axles.map(axle => axle + step), brush: @brush + step }
+}
+
 pub fn Machine.pose(self, tick: Tick) -> Pose {
   claim identical(result.brush, chain.end_of_chain(@fit.target.hub, @turning(), tick))
   claim if @is_free() {

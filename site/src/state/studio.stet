@@ -5,6 +5,7 @@ import ../rules/fit { Fit }
 import ../rules/machine { Machine }
 import ../rules/presets { Preset }
 import ../rules/tolerance { Stray }
+import ./glide
 import ./lens
 import ./walk
 
@@ -20,18 +21,23 @@ pub live jammed = @rig.jammed()
 pub live wheels = @rig.wheels()
 pub live picture = @rig.picture()
 pub live loss: Loss? = if @jammed.is_empty() { none } else { Loss(@rig) }
-pub live pose = @rig.pose(walk.tick)
+
+// Where the machine shows, which is what taps and the close-up go by.
+pub live pose = @rig.pose(walk.tick).moved_by(glide.lag)
 
 pub fn mount(next: Doodle) {
   @drawn = next
   @rig = Machine(Fit(next), @rig.tolerance)
   forget_missing_wheel()
+  glide.settle()
   lens.set_close(false)
   walk.start_over()
 }
 
 pub fn set_tolerance(limit: Stray) {
+  hub = @rig.hub()
   @rig.set_tolerance(limit)
+  glide.follow_hub(hub, @rig.hub())
   forget_missing_wheel()
   walk.end_first_lap()
 }
@@ -42,11 +48,18 @@ fn forget_missing_wheel() {
 }
 
 pub fn point_out(index: Size?) { @pointed_out = index }
-pub fn free_all() { @rig.free_all() }
+
+pub fn free_all() {
+  hub = @rig.hub()
+  @rig.free_all()
+  glide.follow_hub(hub, @rig.hub())
+}
 
 // The slider may have taken the wheel off while a finger was still on it.
 pub fn toggle(index: Size) {
   if index >= @rig.count() { return }
+  hub = @rig.hub()
   @rig.toggle(index, walk.tick)
+  glide.follow_hub(hub, @rig.hub())
   walk.end_first_lap()
 }

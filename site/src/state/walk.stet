@@ -1,4 +1,4 @@
-// The donkey's walk, which is the page's only clock.
+// The donkey's walk, which is the clock that the wheels turn by.
 import ../rules/wheel { Tick, lap }
 import ./lens
 

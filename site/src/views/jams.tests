@@ -255,6 +255,7 @@ test "a jam shows the wheel's bulges in gold, on the earlier picture" {
 test "with every wheel jammed, the brush stands still and the whole outline is gold" {
   tab = open_square()
   for label in ["Wheel 1, 1 turn clockwise", second, third] { tab.click(label) }
+  wait(500ms)
   brush = position(tab, ".brush")
   expect path(tab, ".picture").all(point => point == brush)
   expect tab.texts(css(".report"))

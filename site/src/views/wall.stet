@@ -5,6 +5,7 @@ import ../rules/doodle { wall_size }
 import ../rules/stroke { Stroke }
 import ../rules/wheel { lap }
 import ../state/address
+import ../state/glide
 import ../state/hand
 import ../state/lens
 import ../state/studio
@@ -57,8 +58,10 @@ view Picture() {
     "none"
   }
 
-  <path class="picture" d={@line}/>
-  <path class="paint" d={@line} stroke-dasharray={@dashes}/>
+  <g class="blue-line" transform={svg.translate(glide.lag)}>
+    <path class="picture" d={@line}/>
+    <path class="paint" d={@line} stroke-dasharray={@dashes}/>
+  </g>
 }
 
 // The dashes show how the loop will be closed if the line ends here.

@@ -32,7 +32,7 @@ pub view Well() {
     if not @is_donkey_behind { <HarnessedDonkey/> }
   </g>
   if hand.sketch is none and not lens.is_close {
-    <Rope from={@foot + well_wheel * @scale} to={studio.rig.hub()}/>
+    <Rope from={@foot + well_wheel * @scale} to={studio.pose.axles[0]}/>
   }
 }
 
