@@ -30,7 +30,12 @@ action ask_to_forget() {
   skip if running
 
   detail = "They’ll go from this browser’s gallery. The wall stays as it is."
-  if await dialog.confirm("Forget your doodles?", detail: detail, accept: "Forget", is_destructive: true) {
+  if await dialog.confirm(
+    "Forget your doodles?",
+    detail: detail,
+    accept: "Forget",
+    is_destructive: true,
+  ) {
     shelf.forget_all()
   }
 }
