@@ -8,7 +8,7 @@ import ./vector { Vector }
 pub data Loss { whole: List<Vector>, core: List<Vector>, bulges: List<List<Vector>> }
 
 pub fn Loss.new(rig: Machine) -> Loss {
-  claim chain.is_picture_of(result.whole, rig.fit.target.hub, rig.fit.wheels[..rig.jams.size])
+  claim chain.is_picture_of(result.whole, rig.fit.target.hub, rig.free_wheels())
   claim chain.is_picture_of(
     result.core,
     rig.fit.target.hub,
@@ -18,7 +18,7 @@ pub fn Loss.new(rig: Machine) -> Loss {
   // The gold is measured from the very line that's painted.
   claim identical(result.core, rig.picture())
 
-  whole = chain.picture(rig.fit.target.hub, rig.fit.wheels[..rig.count()])
+  whole = chain.picture(rig.fit.target.hub, rig.free_wheels())
   core = rig.picture()
   Loss { whole, core, bulges: stretches_outside(whole, core) }
 }

@@ -113,7 +113,7 @@ fn measure(target: Target, wheels: [Wheel]) -> List<Stray> {
   strays
 }
 
-fn worst_stray(target: Target, picture: [Vector]) -> Stray {
+pub fn worst_stray(target: Target, picture: [Vector]) -> Stray {
   require picture.size == picture_steps + 1
 
   claim every limit: Stray { retraces(target, picture, limit) == (result <= limit) }

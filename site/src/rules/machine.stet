@@ -1,15 +1,18 @@
-// The wheels that are on the wall, and which of them are jammed.
+// The wheels that are on the wall, and which of them are changed or jammed.
 import ./chain
+import ./change { Changes }
 import ./fit { Fit }
 import ./tolerance { Stray, loosest }
 import ./vector { Vector }
 import ./wheel { Tick, Wheel, lap }
 
 // `jams` has an entry for each mounted wheel, which is the tick that it was jammed at, if it was.
-// The wheels in `fit` are never changed, so freeing one has nothing to work out again.
+// The jams and the changes are kept apart from the wheels in `fit`, so freeing a wheel or putting
+// it back has nothing to work out again.
 pub type Machine {
   pub readonly fit: Fit,
   pub readonly tolerance: Stray,
+  pub readonly changes: Changes,
   pub readonly jams: List<Tick?>,
 }
   claim @fit.is_first_to_meet(@jams.size, @tolerance)
@@ -18,10 +21,10 @@ pub type Machine {
 
 pub fn Machine.new(take fitted: Fit, limit: Stray) -> Machine {
   claim identical(result.fit, fitted) and result.tolerance == limit
-  claim result.is_free()
+  claim result.is_free() and result.is_as_built()
 
   jams: List<Tick?> = List.filled(fitted.count_for(limit), none)
-  Machine { fit: fitted, tolerance: limit, jams }
+  Machine { fit: fitted, tolerance: limit, changes: change.no_changes(), jams }
 }
 
 pub fn Machine.count(self) -> Size { @jams.size }
@@ -45,20 +48,47 @@ pub fn Machine.jammed(self) -> List<Size> {
   found
 }
 
+pub fn Machine.is_changed(self, index: Size) -> Bool { not @changes[index].is_empty() }
+
+// Whether no wheel is changed, on the wall or off it.
+pub fn Machine.is_as_built(self) -> Bool { @changes.all(made => made.is_empty()) }
+
+pub fn Machine.changed_on_wall(self) -> Size {
+  @changes[..@count()].count(made => not made.is_empty())
+}
+
+pub fn Machine.changed_off_wall(self) -> Size {
+  @changes[@count()..].count(made => not made.is_empty())
+}
+
+// The mounted wheels with their changes, as they'd turn with no jams.
+pub fn Machine.free_wheels(self) -> List<Wheel> {
+  claim result.size == @jams.size
+  claim every index, free in result {
+    identical(free, @changes[index].applied_to(@fit.wheels[index])) and free.turns != 0
+  }
+
+  // A change to a wheel that's off the wall does nothing to those that are on it.
+  claim if @changed_on_wall() == 0 { identical(result[..], @fit.wheels[..@jams.size]) }
+
+  List.filled_by(@count(), index => @changes[index].applied_to(@fit.wheels[index]))
+}
+
 // The mounted wheels, as they turn now.
 pub fn Machine.wheels(self) -> List<Wheel> {
   claim result.size == @jams.size
   claim every index, jam in @jams { (result[index].turns != 0) == (jam is none) }
   claim every index, jam in @jams {
     match jam {
-      some(tick) => result[index].is_stuck_as(@fit.wheels[index], tick)
-      none => identical(result[index], @fit.wheels[index])
+      some(tick) => result[index].is_stuck_as(@free_wheels()[index], tick)
+      none => identical(result[index], @free_wheels()[index])
     }
   }
 
+  free = @free_wheels()
   List.filled_by(@count(), index => match @jams[index] {
-    some(tick) => @fit.wheels[index].stopped_at(tick)
-    none => @fit.wheels[index]
+    some(tick) => free[index].stopped_at(tick)
+    none => free[index]
   })
 }
 
@@ -84,19 +114,31 @@ pub fn Machine.picture(self) -> List<Vector> {
   claim chain.is_picture_of(result, @fit.target.hub, @turning())
   claim identical(result[chain.picture_steps], result[0])
 
-  // The stray that the page reports is this very line's, and is within the tolerance unless there's
-  // no wheel left to add.
-  claim if @is_free() {
+  // As built, the stray that the page reports is this very line's, and is within the tolerance
+  // unless there's no wheel left to add.
+  claim if @is_free() and @changed_on_wall() == 0 {
     every limit: Stray {
       fit.retraces(@fit.target, result, limit) == (@fit.strays[@jams.size] <= limit)
     }
   }
 
-  claim if @is_free() and @jams.size < @fit.wheels.size {
+  claim if @is_free() and @changed_on_wall() == 0 and @jams.size < @fit.wheels.size {
     fit.retraces(@fit.target, result, @tolerance)
   }
 
   chain.picture(@fit.target.hub, @turning())
+}
+
+// How far the picture would stray with no jams.
+pub fn Machine.tinkered_stray(self) -> Stray {
+  claim every limit: Stray {
+    fit.meets(@fit.target, @free_wheels(), limit) == (result <= limit)
+  }
+
+  // It's measured just as the stray as built is.
+  claim if @changed_on_wall() == 0 { result == @fit.strays[@jams.size] }
+
+  fit.worst_stray(@fit.target, chain.picture(@fit.target.hub, @free_wheels()))
 }
 
 // Where each mounted wheel's axle is at some moment, and where the brush is.
@@ -135,6 +177,7 @@ pub proof fn brush_paints_picture(rig: Machine, step: Size) {
 // A wheel that stays on keeps its jam. One that's taken off loses it, so no jam is ever hidden.
 pub fn Machine.set_tolerance(edit self, limit: Stray) {
   claim @tolerance == limit and identical(@fit, old @fit)
+  claim identical(@changes, old @changes)
   claim every index, jam in @jams {
     if index < old @count() { jam == (old @jams)[index] } else { jam is none }
   }
@@ -154,6 +197,7 @@ pub fn Machine.toggle(edit self, index: Size, tick: Tick) {
 
   claim @count() == old @count()
   claim identical(@fit, old @fit) and @tolerance == old @tolerance
+  claim identical(@changes, old @changes)
   claim if not old @is_jammed(index) { @jams[index] == tick }
   claim every other, jam in @jams {
     if other == index { (jam is none) == old @is_jammed(index) } else { jam == (old @jams)[other] }
@@ -165,21 +209,47 @@ pub fn Machine.toggle(edit self, index: Size, tick: Tick) {
 pub fn Machine.free_all(edit self) {
   claim @is_free() and @jams.size == old @jams.size
   claim identical(@fit, old @fit) and @tolerance == old @tolerance
+  claim identical(@changes, old @changes)
 
   @jams.fill(none)
 }
 
-// No jam or slide changes the fit. So whatever mix of them came between, once every wheel is free
-// and the slider is back where it was, the machine and its picture are too.
+// A wheel is freed if its changes aren't what they were. The other jams stay.
+pub fn Machine.set_changes(edit self, take next: Changes) {
+  claim identical(@changes, next) and @count() == old @count()
+  claim identical(@fit, old @fit) and @tolerance == old @tolerance
+  claim every index, jam in @jams {
+    if next[index] == (old @changes)[index] { jam == (old @jams)[index] } else { jam is none }
+  }
+
+  @jams = List.filled_by(@count(), index => if next[index] == @changes[index] {
+    @jams[index]
+  } else {
+    none
+  })
+
+  @changes = next
+}
+
+// Nothing alters the fit. So whatever came between, once every wheel is free, and the changes and
+// the slider are back where they were, the machine and its picture are too.
 pub proof fn free_machines_agree(before: Machine, after: Machine) {
   require identical(after.fit, before.fit) and after.tolerance == before.tolerance
-  require before.is_free() and after.is_free()
+  require before.is_free() and after.is_free() and after.changes == before.changes
 
   claim identical(after, before) and identical(after.picture(), before.picture())
   claim every tick: Tick { identical(after.pose(tick), before.pose(tick)) }
 }
 
-// The two below state rules about several calls for the prover, and the page never runs them.
+// Once every wheel is put back and free, the machine is the doodle's own at that tolerance.
+pub proof fn putting_back_restores(rig: Machine) {
+  require rig.is_as_built() and rig.is_free()
+
+  claim identical(rig, Machine(rig.fit, rig.tolerance))
+  claim chain.is_picture_of(rig.picture(), rig.fit.target.hub, rig.fit.wheels[..rig.count()])
+}
+
+// Those below state rules about several calls for the prover, and the page never runs them.
 pub fn jamming_leaves_arms(before: Machine, index: Size, tick: Tick) -> ProofOnly<Bool> {
   require index < before.count() and not before.is_jammed(index)
 
@@ -211,4 +281,16 @@ pub fn freeing_restores(
   after.toggle(index, freed_at)
   (earlier, later) = (before.picture(), after.picture())
   proof_only(identical(after, before) and identical(later, earlier))
+}
+
+// A doodle's wheels, a tolerance and the changes are all that it takes to get a picture again.
+pub fn rebuilding_restores(shared: Machine) -> ProofOnly<Bool> {
+  claim result
+
+  var freed = copy shared
+  freed.free_all()
+  var rebuilt = Machine(shared.fit, shared.tolerance)
+  rebuilt.set_changes(shared.changes)
+  (earlier, later) = (freed.picture(), rebuilt.picture())
+  proof_only(identical(rebuilt, freed) and identical(later, earlier))
 }
