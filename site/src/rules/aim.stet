@@ -36,14 +36,17 @@ pub fn wheel_at(point: Vector, wheels: [Wheel], axles: [Vector], reach: F64) -> 
 
   claim if result is some(index) { index < wheels.size }
 
-  // A tap never means a wheel that it's clear of, and one inside a wheel means that or a later one.
+  // A tap never means a wheel that it's clear of.
   claim if result is some(index) and reach >= 0.0 {
     point.distance_to(axles[index]) - wheels[index].radius <= reach
   }
 
+  // One inside a wheel means that, a smaller one, or a later one of the same size.
   claim every index, around in wheels {
     if point.distance_to(axles[index]) - around.radius < 0.0 {
-      result is some(chosen) and chosen >= index
+      result is some(chosen)
+        and wheels[chosen].radius <= around.radius
+        and (wheels[chosen].radius < around.radius or chosen >= index)
     }
   }
 
@@ -52,6 +55,12 @@ pub fn wheel_at(point: Vector, wheels: [Wheel], axles: [Vector], reach: F64) -> 
     List.filled_by(wheels.size, index => point.distance_to(axles[index]) - wheels[index].radius)
   nearest = try gaps.min_by(gap => gap.abs())
 
-  // The wheels come largest first.
-  gaps.find_last_where(gap => gap < 0.0 or (gap == nearest and gap <= reach))
+  var smallest: Size? = none
+  for index, gap in gaps {
+    is_hit = gap < 0.0 or (gap == nearest and gap <= reach)
+    is_larger = smallest is some(best) and wheels[index].radius > wheels[best].radius
+    if is_hit and not is_larger { smallest = index }
+  }
+
+  smallest
 }

@@ -19,3 +19,10 @@ test "a tap in the middle of a wheel doesn't mean the rim that it rides on" {
 }
 
 test "a tap on bare wall means no wheel" { expect aimed_at(0.0, 106.0) is none }
+
+test "a tap goes by the wheels' sizes, though a small one carries a larger" {
+  wheels = [40.0, 100.0].map(radius => Wheel { turns: 1, radius, phase: 0.0 })
+  axles = [Vector {}, Vector(40.0, 0.0)]
+  (x, meant) = each((10.0, 0), (-43.0, 0), (-50.0, 1), (144.0, 1))
+  expect wheel_at(Vector(x, 0.0), wheels, axles, 5.0) == meant
+}

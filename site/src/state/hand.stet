@@ -32,8 +32,11 @@ fn on_wall(event: PointerEvent) -> Vector { Vector(event.x, event.y) * (wall_siz
 
 fn wheel_at(point: Vector) -> Size? {
   aimed = lens.point_under(point)
-  aim.cross_at(aimed, lens.drawn_wheels, studio.pose.axles, lens.zoom)
-    else aim.wheel_at(aimed, lens.drawn_wheels, studio.pose.axles, reach / lens.zoom)
+  wheels = lens.drawn_places.map(index => studio.wheels[index])
+  axles = lens.drawn_places.map(index => studio.pose.axles[index])
+  found = aim.cross_at(aimed, wheels, axles, lens.zoom)
+    else aim.wheel_at(aimed, wheels, axles, reach / lens.zoom)
+  lens.drawn_places[try found]
 }
 
 pub fn put_down(event: PointerEvent) {

@@ -14,8 +14,11 @@ pub var is_close = false
 pub live zoom = if @is_close { 5.0 } else { 1.0 }
 pub live shift = if @is_close { middle - studio.pose.brush * @zoom } else { Vector {} }
 
-// The wheels come largest first, so these are the start of the chain.
-pub live drawn_wheels = studio.wheels.filter(it => it.radius * @zoom >= smallest_drawn)
+// The places in the chain of the wheels that are drawn. An enlarged one may follow some that
+// aren't.
+pub live drawn_places: List<Size> = List
+  .filled_by(studio.wheels.size, index => Size(index))
+  .filter(index => studio.wheels[index].radius * @zoom >= smallest_drawn)
 
 pub fn set_close(wanted: Bool) { @is_close = wanted }
 pub fn point_under(shown: Vector) -> Vector { (shown - @shift) / @zoom }

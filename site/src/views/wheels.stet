@@ -12,7 +12,7 @@ pub view Chain() {
   live lit = if hand.hovered_wheel is none { studio.pointed_out } else { hand.hovered_wheel }
 
   <g class="chain">
-    for index in 0..lens.drawn_wheels.size {
+    for index in lens.drawn_places {
       <g
         class="wheel"
         class.jammed={studio.rig.is_jammed(index)}
