@@ -14,6 +14,7 @@
   --dark-wood: light-dark(#6b4220, #f0cf9c);
   --gold: light-dark(#eda313, #ffc94d);
   --jam: light-dark(#c8321e, #ff7d68);
+  --pick: light-dark(#0b7a5c, #5fd9b3);
 }
 
 html, body { background: var(--paper) }

@@ -1,6 +1,8 @@
 import widgets/dialog
 import widgets/toasts
 import ./state/hand
+import ./state/tinkering
+import ./views/bench { Bench }
 import ./views/gallery { Gallery }
 import ./views/jams { Jams }
 import ./views/rack { Rack }
@@ -20,6 +22,7 @@ view Page() {
     <Scene/>
     <Rack/>
     <div class="panel">
+      if tinkering.is_open { <Bench/> }
       <Gallery/>
       <Tuner/>
       <Jams/>

@@ -21,6 +21,21 @@ pub fn open_fine_cat() -> BrowserTab {
   tab
 }
 
+// The square at rest and at 2%, where it has 8 wheels.
+pub fn open_bench() -> BrowserTab {
+  tab = open_tab("/")
+  for label in ["Rest", "Square", "Tinker"] { tab.click(label) }
+  tab
+}
+
+pub fn enter(tab: BrowserTab, field: Str, text: Str) {
+  tab.type(field, text)
+  tab.press("enter")
+}
+
+// The numbers of the wheels that the rack shows as jammed.
+pub fn jammed(tab: BrowserTab) -> List<Text> { tab.texts(css(".pegs [aria-pressed=true] .place")) }
+
 pub fn slide_to(tab: BrowserTab, limit: tolerance.Stray) {
   tab.type("Tolerance", "{tolerance.stops.find(limit) else panic("the slider has no such stop")}")
 }

@@ -13,7 +13,7 @@ test "in a close-up, a tap jams the wheel that shows under it" {
 
   // The brush is in the middle, so the third wheel's axle is 5 × 9.17 down the diagonal from there.
   draw(tab, [(352, 352)])
-  expect tab.texts(css(".pegs [aria-pressed=true]")) == ["5 ↻"]
+  expect tab.texts(css(".pegs [aria-pressed=true] .turns")) == ["5 ↻"]
 
   (wall, brush) = (tab.bounding_box(css(".wall")), tab.bounding_box(css(".brush")))
   expect (brush.x + brush.width / 2.0).is_near(wall.x + wall.width / 2.0, 1.0)

@@ -17,6 +17,9 @@ pub var rig = Machine(Fit(@drawn), first_tolerance)
 // The wheel whose button the pointer is on.
 pub var pointed_out: Size? = none
 
+// The wheel that's on the bench, which is always a mounted one.
+pub var picked: Size = 0
+
 pub live jammed = @rig.jammed()
 pub live wheels = @rig.wheels()
 pub live picture = @rig.picture()
@@ -28,6 +31,7 @@ pub live pose = @rig.pose(walk.tick).moved_by(glide.lag)
 pub fn mount(next: Doodle) {
   @drawn = next
   @rig = Machine(Fit(next), @rig.tolerance)
+  @picked = 0
   forget_missing_wheel()
   glide.settle()
   lens.set_close(false)
@@ -37,6 +41,7 @@ pub fn mount(next: Doodle) {
 pub fn set_tolerance(limit: Stray) {
   hub = @rig.hub()
   @rig.set_tolerance(limit)
+  @picked = min(@picked, @rig.count() - 1)
   glide.follow_hub(hub, @rig.hub())
   forget_missing_wheel()
   walk.end_first_lap()
@@ -48,6 +53,8 @@ fn forget_missing_wheel() {
 }
 
 pub fn point_out(index: Size?) { @pointed_out = index }
+
+pub fn pick(index: Size) { @picked = index }
 
 pub fn free_all() {
   hub = @rig.hub()

@@ -118,7 +118,7 @@ test "pointing and a tap find a cross in mid-glide, and the machine turns back f
   tab.point_at(css(".wall"), cross.x, cross.y)
   expect tab.count(css(".wheel.lit:nth-child(2)")) == 1
   tap_wall(tab, cross)
-  expect tab.texts(css(".pegs [aria-pressed=true]")) == ["1 ↻"] and axle(tab, 1) == hub
+  expect tab.texts(css(".pegs [aria-pressed=true] .turns")) == ["1 ↻"] and axle(tab, 1) == hub
   wait(500ms)
   expect is_on_diagonal(axle(tab, 1), 482.1)
 }

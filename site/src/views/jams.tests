@@ -15,13 +15,13 @@ const second = "Wheel 2, 3 turns counterclockwise"
 const third = "Wheel 3, 5 turns clockwise"
 
 test "the rack lists the wheels, largest first" {
-  expect open_square().texts(css(".pegs button")) == ["1 ↻", "3 ↺", "5 ↻"]
+  expect open_square().texts(css(".pegs .turns")) == ["1 ↻", "3 ↺", "5 ↻"]
 }
 
 test "the rack lists all of a long chain's wheels, in their order" {
   expected = Fit(Preset.cat.doodle()).wheels[..205]
     .map(it => if it.turns > 0 { "{it.turns} ↻" } else { "{-it.turns} ↺" })
-  expect open_fine_cat().texts(css(".pegs button")) == expected
+  expect open_fine_cat().texts(css(".pegs .turns")) == expected
 }
 
 test "a tap on the wall jams a wheel, and a second tap restores the picture" {
@@ -32,7 +32,7 @@ test "a tap on the wall jams a wheel, and a second tap restores the picture" {
 
   // The second wheel's axle is at (158, 158), and the hand wobbles a little.
   draw(tab, [(172, 172), (176, 175)])
-  expect tab.texts(css(".pegs [aria-pressed=true]")) == ["3 ↺"]
+  expect tab.texts(css(".pegs [aria-pressed=true] .turns")) == ["3 ↺"]
   expect path(tab, ".picture") != earlier
   wait(500ms)
   expect position(tab, ".brush").distance_to(brush + Vector(18.02, 18.02)) < 0.02
@@ -176,7 +176,7 @@ test "a jam goes with its wheel, and with its doodle" {
   tab.click(third)
   slide_to(tab, 1000)
   slide_to(tab, 500)
-  expect tab.texts(css(".pegs [aria-pressed=true]")) == ["3 ↺"]
+  expect tab.texts(css(".pegs [aria-pressed=true] .turns")) == ["3 ↺"]
   draw(tab, triangle)
   expect tab.count(css(".jammed")) == 0
 }
@@ -185,7 +185,7 @@ test "the keyboard moves along the rack, and jams" {
   tab = open_square()
   tab.press_in(second, "right")
   tab.press("enter")
-  expect tab.texts(css(".pegs [aria-pressed=true]")) == ["5 ↻"]
+  expect tab.texts(css(".pegs [aria-pressed=true] .turns")) == ["5 ↻"]
 }
 
 test "Alt+Left, which is the browser's Back, doesn't move along the rack" {

@@ -1,5 +1,10 @@
 .rack { grid-area: rack }
+.caption { display: flex; align-items: center; justify-content: space-between; gap: 0.5rem }
+.caption button { flex: none }
+.caption [aria-expanded="true"] { border-color: var(--pick); color: var(--pick) }
 p { margin: 0; font-size: 0.8rem }
 .pegs { display: flex; gap: 0.25rem; padding: 0.25rem 0.2rem 0.4rem; overflow-x: auto; scrollbar-width: thin }
-button { flex: 0 0 3.3rem; font-size: 0.8rem; white-space: nowrap }
+.tile { position: relative; flex: 0 0 3.3rem; padding-top: 0.6rem; font-size: 0.8rem; white-space: nowrap }
+.tile[aria-current] { border-color: var(--pick); box-shadow: 0 0 0 1.5px var(--pick) }
+.place { position: absolute; top: 0.15rem; left: 0.25rem; font-size: 0.65rem; font-weight: 600; line-height: 1 }
 svg { width: 2.5rem; height: 2.5rem }

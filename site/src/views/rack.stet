@@ -1,6 +1,9 @@
 // A button for each wheel, since the small ones are hard to catch on the wall.
+import icons { Icon }
+import page
 import widgets/list_keys
 import ../state/studio
+import ../state/tinkering
 import ../state/walk
 import ./svg
 import ./wheels { Cartwheel }
@@ -23,9 +26,25 @@ pub view Rack() {
     Window.focus("wheel-{next}")
   }
 
+  // Only the rack scrolls, since scrolling the page would take the bench from under the pointer.
+  task show_pick {
+    restart on tinkering.marked
+
+    index = tinkering.marked else return
+    await next_draw()
+    (some(row), some(first), some(peg)) =
+      (page.rect("#pegs"), page.rect("#wheel-0"), page.rect("#wheel-{index}")) else return
+    Window.scroll("pegs", (peg.x - first.x - (row.width - peg.width) / 2.0).to_int_clamped(0), 0)
+  }
+
   <div class="rack">
-    <p class="muted">"The wheels, largest first, with their turns in each donkey lap"</p>
-    <div class="pegs" role="toolbar" aria-label="Wheels to jam" on.keydown={move_focus(event)}>
+    <div class="caption">
+      <p class="muted">"The wheels, largest first, with their turns in each donkey lap"</p>
+      <button class="small" aria-expanded={tinkering.is_open} on.click={tinkering.toggle()}>
+        <Icon name={icons.wrench}/>"Tinker"
+      </button>
+    </div>
+    <div id="pegs" class="pegs" role="toolbar" aria-label="Wheels to jam" on.keydown={move_focus(event)}>
       for index, jam in studio.rig.jams key index {
         <Peg
           index={index}
@@ -52,15 +71,17 @@ view Peg(index: Size, is_jammed: Bool, ...button) {
     class.jammed={is_jammed}
     aria-label="Wheel {index + 1}, {words.spin(@free)}"
     aria-pressed={is_jammed}
+    aria-current={if tinkering.marked == index { "true" }}
     on.click={studio.toggle(index)}
     on.pointerenter={studio.point_out(index)}
     on.pointerleave={studio.point_out(none)}
   >
+    <span class="place">"{index + 1}"</span>
     <svg viewBox="-24 -24 48 48" aria-hidden="true">
       <g transform={svg.rotate(@angle)}>
         <Cartwheel radius={@radius}/>
       </g>
     </svg>
-    "{@free.turns.abs()} {if @free.turns > 0 { "↻" } else { "↺" }}"
+    <span class="turns">"{@free.turns.abs()} {if @free.turns > 0 { "↻" } else { "↺" }}"</span>
   </button>
 }

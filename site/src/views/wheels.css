@@ -5,3 +5,4 @@
 .brush { fill: var(--paint); stroke: var(--plaster); stroke-width: calc(2 * var(--hairline)) }
 .lit .rim, .jammed .rim { stroke-opacity: 1; fill-opacity: 0.14 }
 .wedge { stroke: var(--jam) }
+.halo { stroke: var(--pick); stroke-width: calc(3 * var(--hairline)); stroke-dasharray: calc(7 * var(--hairline)) }

@@ -5,6 +5,7 @@ import ../rules/vector { Vector }
 import ../state/hand
 import ../state/lens
 import ../state/studio
+import ../state/tinkering
 import ../state/walk
 import ./svg
 
@@ -24,6 +25,7 @@ pub view Chain() {
       </g>
     }
   </g>
+  if tinkering.marked is some(index) { <Halo index={index}/> }
   <circle
     class="brush"
     r={if lens.is_close { 1.5 } else { 5.5 }}
@@ -33,6 +35,15 @@ pub view Chain() {
 
 fn placement(index: Size) -> Text {
   "{svg.translate(studio.pose.axles[index])} {svg.rotate(studio.wheels[index].angle(walk.tick))}"
+}
+
+// It stands clear of the rim, and so shows where a wheel is even if that's too small to be drawn.
+view Halo(index: Size) {
+  <circle
+    class="halo"
+    r={studio.wheels[index].radius + 10.0 / lens.zoom}
+    transform={svg.translate(studio.pose.axles[index])}
+  />
 }
 
 // A wheel round the origin, whose arm points along the x axis.

@@ -1,0 +1,20 @@
+/* It's kept low, so that it fits on a phone with the rack and the whole wall. */
+section.bench {
+  order: -2;
+  gap: 0.25rem;
+  padding: 0.5rem 0.6rem 0.3rem;
+  border: 1.5px solid var(--rule);
+  border-radius: 0.8rem;
+  background: var(--plaster);
+  font-size: 0.85rem;
+  scroll-margin: 0.25rem;
+}
+
+.bench p { font-size: 0.8rem }
+button, input { height: 1.9rem; min-height: 0 }
+.entry { width: 3.6rem; padding: 0 0.3rem; text-align: center; font-variant-numeric: tabular-nums }
+.picker, .pick { display: flex; align-items: center; justify-content: space-between; gap: 0.3rem; white-space: nowrap }
+.pick { font-weight: 600; color: var(--pick) }
+
+/* Its line is always there, so that nothing moves from under the click that ends an entry. */
+.refusal { min-height: 1.4em; color: var(--jam) }

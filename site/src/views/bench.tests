@@ -1,0 +1,80 @@
+import test_tabs { BrowserTab, css }
+import ../reading { axle, enter, jammed, open_bench, position, slide_to, tap_wall }
+import ../rules/vector { Vector }
+
+with test_tabs
+
+fn expect_pick(tab: BrowserTab, nth: Int) {
+  expect tab.value("Wheel") == "{nth}"
+    and tab.texts(css(".pegs [aria-current] .place")) == ["{nth}"]
+  expect position(tab, ".halo") == axle(tab, nth)
+}
+
+test "Tinker opens and closes the bench, whose pick starts at wheel 1" {
+  tab = open_bench()
+  expect_pick(tab, 1)
+  expect tab.texts(css(".pegs .place")) == ["1", "2", "3", "4", "5", "6", "7", "8"]
+  tab.click("Tinker")
+  expect tab.count(css(".bench, .halo, [aria-current]")) == 0
+}
+
+test "a wheel is picked by its number, by Previous and Next, or by the arrow keys" {
+  tab = open_bench()
+  expect tab.attribute("Previous", "aria-disabled") == "true"
+  tab.click("Next")
+  expect_pick(tab, 2)
+  enter(tab, "Wheel", "7")
+  expect_pick(tab, 7)
+  for _ in 0..2 { tab.press_in("Wheel", "up") }
+  expect_pick(tab, 8)
+  expect tab.attribute("Next", "aria-disabled") == "true"
+  tab.click("Previous")
+  expect_pick(tab, 7)
+}
+
+test "a wheel that isn't mounted can't be picked" {
+  tab = open_bench()
+  for tried, typed in ["0", "9", "2.5", "last", ""] {
+    expect not tab.has_text(css(".bench"), "must be")
+    enter(tab, "Wheel", typed)
+    expect tab.texts(css(".refusal")) == ["Wheel must be a whole number from 1 to 8."]
+    expect_pick(tab, tried + 1)
+    tab.click("Next")
+  }
+}
+
+test "the pick falls to the last wheel if its own is taken off, and starts over on a new doodle" {
+  tab = open_bench()
+  enter(tab, "Wheel", "5")
+  slide_to(tab, 1000)
+  expect_pick(tab, 2)
+  slide_to(tab, 200)
+  expect_pick(tab, 2)
+  tab.click("Star")
+  expect_pick(tab, 1)
+}
+
+test "a picked wheel is marked on the wall, even if it's too small to be drawn" {
+  tab = open_bench()
+  slide_to(tab, 30)
+  enter(tab, "Wheel", "44")
+  expect position(tab, ".halo").distance_to(Vector(120.9, 120.9)) < 0.1
+}
+
+test "with the bench open, taps still jam, and leave the pick alone" {
+  tab = open_bench()
+  tap_wall(tab, Vector(172.0, 172.0))
+  tab.click(css("#wheel-2"))
+  expect jammed(tab) == ["2", "3"]
+  expect_pick(tab, 1)
+}
+
+test "the rack scrolls to the picked wheel" {
+  tab = open_bench()
+  slide_to(tab, 30)
+  for nth in [44, 20, 1] {
+    enter(tab, "Wheel", "{nth}")
+    (peg, rack) = (tab.bounding_box(css("#wheel-{nth - 1}")), tab.bounding_box(css(".pegs")))
+    expect rack.x <= peg.x and peg.x + peg.width <= rack.x + rack.width
+  }
+}
