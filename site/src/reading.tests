@@ -33,6 +33,15 @@ pub fn enter(tab: BrowserTab, field: Str, text: Str) {
   tab.press("enter")
 }
 
+pub fn tinker(tab: BrowserTab, nth: Int, field: Str, number: Int) {
+  enter(tab, "Wheel", "{nth}")
+  enter(tab, field, "{number}")
+}
+
+pub fn is_on_diagonal(point: Vector, at: F64) -> Bool {
+  point.x.is_near(at, 0.055) and point.y.is_near(at, 0.055)
+}
+
 // The numbers of the wheels that the rack shows as jammed.
 pub fn jammed(tab: BrowserTab) -> List<Text> { tab.texts(css(".pegs [aria-pressed=true] .place")) }
 

@@ -1,5 +1,6 @@
 // The doodle on the wall, and the machine that retraces it.
 import ../rules/bulges { Loss }
+import ../rules/change { Changes }
 import ../rules/doodle { Doodle }
 import ../rules/fit { Fit }
 import ../rules/machine { Machine }
@@ -21,6 +22,7 @@ pub var pointed_out: Size? = none
 pub var picked: Size = 0
 
 pub live jammed = @rig.jammed()
+pub live free_wheels = @rig.free_wheels()
 pub live wheels = @rig.wheels()
 pub live picture = @rig.picture()
 pub live loss: Loss? = if @jammed.is_empty() { none } else { Loss(@rig) }
@@ -44,6 +46,13 @@ pub fn set_tolerance(limit: Stray) {
   @picked = min(@picked, @rig.count() - 1)
   glide.follow_hub(hub, @rig.hub())
   forget_missing_wheel()
+  walk.end_first_lap()
+}
+
+pub fn set_changes(next: Changes) {
+  hub = @rig.hub()
+  @rig.set_changes(next)
+  glide.follow_hub(hub, @rig.hub())
   walk.end_first_lap()
 }
 

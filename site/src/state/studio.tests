@@ -1,5 +1,5 @@
 import test_tabs { BrowserTab, css, open_tab, wait }
-import ../reading { axle, path, position, rope_end, slide_to, tap_wall }
+import ../reading { axle, is_on_diagonal, path, position, rope_end, slide_to, tap_wall }
 import ../rules/vector { Vector }
 
 with test_tabs
@@ -13,10 +13,6 @@ fn open_resting_square() -> BrowserTab {
   tab.click("Rest")
   tab.click("Square")
   tab
-}
-
-fn is_on_diagonal(point: Vector, at: F64) -> Bool {
-  point.x.is_near(at, 0.055) and point.y.is_near(at, 0.055)
 }
 
 fn toggle_and_wait(tab: BrowserTab, nth: Int, time: Duration = 500ms) {

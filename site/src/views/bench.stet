@@ -1,6 +1,10 @@
 // The controls for picking a wheel and changing it.
 import icons { Icon }
+import ../rules/change { Dial }
 import ../state/studio
+import ../state/tinkering
+
+live on_bench = studio.free_wheels[studio.picked]
 
 pub view Bench() {
   // Why the last entry was turned down, if it was.
@@ -12,8 +16,34 @@ pub view Bench() {
     Window.scroll_into_view("bench")
   }
 
+  task drop_refusal {
+    restart on studio.rig.changes
+
+    @refusal = ""
+  }
+
   <section id="bench" class="bench" aria-label="Bench">
     <Picker refusal={edit @refusal}/>
+    <Setting dial={:size} refusal={edit @refusal}/>
+    <Setting dial={:turns} refusal={edit @refusal}/>
+    <Direction/>
+    <Setting dial={:start} refusal={edit @refusal}/>
+    <div class="undoing">
+      <button
+        class="small"
+        aria-disabled={not studio.rig.is_changed(studio.picked)}
+        on.click={tinkering.put_back()}
+      >
+        "Put back"
+      </button>
+      <button
+        class="small"
+        aria-disabled={studio.rig.is_as_built()}
+        on.click={tinkering.put_all_back()}
+      >
+        "Put all back"
+      </button>
+    </div>
     <p class="refusal" role="alert">{@refusal}</p>
   </section>
 }
@@ -56,6 +86,67 @@ view Picker(edit refusal: Text) {
     </span>
     <button class="small" aria-disabled={@number == @count} on.click={step(1)}>
       "Next"<Icon name={icons.chevron_right}/>
+    </button>
+  </div>
+}
+
+view Setting(dial: Dial, edit refusal: Text) {
+  live shown = dial.reading(@on_bench)
+
+  // A wheel's own value may be between the slider's stops, or past its ends.
+  live nearest_stop: Int = @shown.round().to_int_clamped(dial.lowest, dial.highest)
+
+  fn enter(typed: Int?) {
+    is_taken = typed is some(number) and tinkering.set_dial(dial, number)
+    @refusal = if is_taken { "" } else { refusal_for(dial.label, dial.lowest, dial.highest) }
+  }
+
+  fn step_to(next: Int?) {
+    if next is not none { enter(next) }
+  }
+
+  // The slider's own keys would set off from the nearest stop, and so could skip it.
+  fn step_by_key(event: KeyEvent) {
+    if event.alt or event.ctrl or event.meta { return }
+    match event.key {
+      "ArrowUp" | "ArrowRight" => step_to(dial.above(@shown))
+      "ArrowDown" | "ArrowLeft" => step_to(dial.below(@shown))
+      else => return
+    }
+
+    event.prevent_default()
+  }
+
+  <div class="setting">
+    {dial.label}
+    <input
+      type="range"
+      aria-label="{dial.label} slider"
+      aria-valuetext="{@shown} {dial.unit}"
+      min={dial.lowest}
+      max={dial.highest}
+      value={@nearest_stop}
+      on.input={enter(value)}
+      on.keydown={step_by_key(event)}
+    />
+    <Entry
+      label={dial.label}
+      shown="{@shown}"
+      on.enter={enter(value)}
+      on.up={step_to(dial.above(@shown))}
+      on.down={step_to(dial.below(@shown))}
+    />
+    <span class="muted">{dial.unit}</span>
+  </div>
+}
+
+view Direction() {
+  <div class="segmented" role="group" aria-label="Direction">
+    <button aria-pressed={@on_bench.turns > 0} on.click={tinkering.set_clockwise(true)}>
+      "Clockwise"
+    </button>
+    <button aria-pressed={@on_bench.turns < 0} on.click={tinkering.set_clockwise(false)}>
+      "Counterclockwise"
     </button>
   </div>
 }

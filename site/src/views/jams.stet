@@ -24,7 +24,7 @@ fn report() -> Text {
   [index] = studio.jammed
     else return "{studio.jammed.size} wheels are jammed. Together, they {effect(loss)}."
 
-  spin = words.spin(studio.rig.fit.wheels[index])
+  spin = words.spin(studio.free_wheels[index])
   "Wheel {index + 1} is jammed. With {spin} in each lap, it {effect(loss)}."
 }
 

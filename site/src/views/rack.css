@@ -8,3 +8,4 @@ p { margin: 0; font-size: 0.8rem }
 .tile[aria-current] { border-color: var(--pick); box-shadow: 0 0 0 1.5px var(--pick) }
 .place { position: absolute; top: 0.15rem; left: 0.25rem; font-size: 0.65rem; font-weight: 600; line-height: 1 }
 svg { width: 2.5rem; height: 2.5rem }
+.changed { position: absolute; top: 0.1rem; right: 0.15rem; color: var(--paint); font-size: 0.7rem; line-height: 1 }

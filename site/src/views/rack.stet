@@ -12,10 +12,19 @@ import ./words
 // Turning hundreds of icons that are scrolled out of sight would slow every frame.
 const turning_icons = 40
 
+live largest_radius =
+  studio.wheels.map(it => it.radius).max() else panic("a wheel is always mounted")
+
 pub view Rack() {
   // The rack is one stop for the Tab key, and the arrows move along it.
   var last_focused: Size = 0
   live tab_stop = if @last_focused < studio.wheels.size { @last_focused } else { 0 }
+
+  live order = if studio.rig.changed_on_wall() == 0 {
+    "largest first"
+  } else {
+    "largest first as built"
+  }
 
   fn move_focus(event: KeyEvent) {
     // These are the browser's shortcuts, such as Back.
@@ -39,12 +48,18 @@ pub view Rack() {
 
   <div class="rack">
     <div class="caption">
-      <p class="muted">"The wheels, largest first, with their turns in each donkey lap"</p>
+      <p class="muted">"The wheels, {@order}, with their turns in each donkey lap"</p>
       <button class="small" aria-expanded={tinkering.is_open} on.click={tinkering.toggle()}>
         <Icon name={icons.wrench}/>"Tinker"
       </button>
     </div>
-    <div id="pegs" class="pegs" role="toolbar" aria-label="Wheels to jam" on.keydown={move_focus(event)}>
+    <div
+      id="pegs"
+      class="pegs"
+      role="toolbar"
+      aria-label="Wheels to jam"
+      on.keydown={move_focus(event)}
+    >
       for index, jam in studio.rig.jams key index {
         <Peg
           index={index}
@@ -58,18 +73,19 @@ pub view Rack() {
 }
 
 view Peg(index: Size, is_jammed: Bool, ...button) {
-  live free = studio.rig.fit.wheels[index]
+  live free = studio.free_wheels[index]
+  live is_changed = studio.rig.is_changed(index)
   live angle = studio.wheels[index].angle(if index < turning_icons { walk.tick } else { 0 })
 
   // To scale, most of the wheels would be specks.
-  live radius = 6.0 + 16.0 * (@free.radius / studio.wheels[0].radius).sqrt()
+  live radius = 6.0 + 16.0 * (@free.radius / @largest_radius).sqrt()
 
   <button
     ...
     id="wheel-{index}"
     class="plain tile"
     class.jammed={is_jammed}
-    aria-label="Wheel {index + 1}, {words.spin(@free)}"
+    aria-label="Wheel {index + 1}, {words.spin(@free)}{if @is_changed { ", changed" } else { "" }}"
     aria-pressed={is_jammed}
     aria-current={if tinkering.marked == index { "true" }}
     on.click={studio.toggle(index)}
@@ -77,6 +93,7 @@ view Peg(index: Size, is_jammed: Bool, ...button) {
     on.pointerleave={studio.point_out(none)}
   >
     <span class="place">"{index + 1}"</span>
+    if @is_changed { <span class="changed"><Icon name={icons.wrench}/></span> }
     <svg viewBox="-24 -24 48 48" aria-hidden="true">
       <g transform={svg.rotate(@angle)}>
         <Cartwheel radius={@radius}/>
