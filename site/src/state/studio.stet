@@ -27,6 +27,12 @@ pub live wheels = @rig.wheels()
 pub live picture = @rig.picture()
 pub live loss: Loss? = if @jammed.is_empty() { none } else { Loss(@rig) }
 
+pub live tinkered_stray: Stray? = if @rig.changed_on_wall() == 0 {
+  none
+} else {
+  @rig.tinkered_stray()
+}
+
 // Where the machine shows, which is what taps and the close-up go by.
 pub live pose = @rig.pose(walk.tick).moved_by(glide.lag)
 

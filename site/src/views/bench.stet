@@ -44,8 +44,22 @@ pub view Bench() {
         "Put all back"
       </button>
     </div>
+    <p class="tally muted" role="status">
+      {tally(studio.rig.changed_on_wall(), studio.rig.changed_off_wall())}
+    </p>
     <p class="refusal" role="alert">{@refusal}</p>
   </section>
+}
+
+fn tally(on_wall: Size, off_wall: Size) -> Text {
+  match (on_wall + off_wall, off_wall) {
+    (0, _) => "No wheel is changed."
+    (1, 0) => "1 wheel is changed, and none is off the wall."
+    (1, _) => "1 wheel is changed, and is off the wall."
+    (changed, 0) => "{changed} wheels are changed, and none is off the wall."
+    (changed, 1) => "{changed} wheels are changed, and 1 is off the wall."
+    (changed, _) => "{changed} wheels are changed, and {off_wall} are off the wall."
+  }
 }
 
 fn refusal_for(label: Str, lowest: Int, highest: Int) -> Text {

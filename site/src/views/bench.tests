@@ -1,5 +1,5 @@
-import test_tabs { BrowserTab, css }
-import ../reading { axle, enter, jammed, open_bench, position, slide_to, tap_wall }
+import test_tabs { BrowserTab, css, open_blank_tab }
+import ../reading { axle, enter, jammed, open_bench, position, slide_to, tap_wall, tinker }
 import ../rules/vector { Vector }
 
 with test_tabs
@@ -77,4 +77,58 @@ test "the rack scrolls to the picked wheel" {
     (peg, rack) = (tab.bounding_box(css("#wheel-{nth - 1}")), tab.bounding_box(css(".pegs")))
     expect rack.x <= peg.x and peg.x + peg.width <= rack.x + rack.width
   }
+}
+
+test "while a changed wheel is mounted, the page gives both strays, whatever is jammed" {
+  tab = open_bench()
+  plain = tab.texts(css(".verdict"))
+  tinker(tab, 2, "Size", 100)
+  expect tab.has_text(
+    css(".verdict"),
+    "The brush strays by 1.79% as built, and 19.26% as tinkered.",
+  )
+  tab.click("Put back")
+  expect tab.texts(css(".verdict")) == plain
+
+  tinker(tab, 3, "Size", 300)
+  tab.click(css("#wheel-2"))
+  expect tab.has_text(
+    css(".verdict"),
+    "Unjammed, the brush strays by 1.79% as built, and 73.18% as tinkered.",
+  )
+
+  slide_to(tab, 1000)
+  expect tab.texts(css(".verdict")) == [
+    "The brush strays by 7.03% of the doodle’s size. With one wheel fewer, it would stray by 13.4%.",
+  ]
+}
+
+test "the bench counts the changed wheels, and Put all back reaches those off the wall" {
+  tab = open_bench()
+  tinker(tab, 3, "Size", 50)
+  expect tab.texts(css(".tally")) == ["1 wheel is changed, and none is off the wall."]
+  tinker(tab, 2, "Start", 0)
+  expect tab.texts(css(".tally")) == ["2 wheels are changed, and none is off the wall."]
+  slide_to(tab, 1000)
+  expect tab.texts(css(".tally")) == ["2 wheels are changed, and 1 is off the wall."]
+  slide_to(tab, 1400)
+  expect tab.texts(css(".tally")) == ["2 wheels are changed, and 2 are off the wall."]
+  tab.click("Put all back")
+  expect tab.texts(css(".tally")) == ["No wheel is changed."]
+}
+
+test "as the bench opens, it's on the screen with the whole wall and the rack" {
+  tab = open_blank_tab()
+  (width, has_touch) = each((1280, false), (390, false), (390, true))
+  if has_touch { tab.add_touch_screen() }
+  tab.resize(width, 800)
+  tab.visit("/")
+  tab.click("Tinker")
+  for box in tab.bounding_boxes(css(".wall, .rack, .bench, .bench button, .bench input")) {
+    expect box.x >= 0.0 and box.x + box.width <= F64(width)
+    expect box.y >= 0.0 and box.y + box.height <= 800.0
+  }
+
+  expect not tab.bounding_box(css(".bench")).overlaps(tab.bounding_box(css(".wall")))
+  expect not tab.overflows_horizontally(css("html, .bench"))
 }

@@ -9,3 +9,4 @@ p { margin: 0; font-size: 0.8rem }
 .place { position: absolute; top: 0.15rem; left: 0.25rem; font-size: 0.65rem; font-weight: 600; line-height: 1 }
 svg { width: 2.5rem; height: 2.5rem }
 .changed { position: absolute; top: 0.1rem; right: 0.15rem; color: var(--paint); font-size: 0.7rem; line-height: 1 }
+.tile:has(.changed) { background: color-mix(in srgb, var(--paint) 14%, var(--plaster)) }

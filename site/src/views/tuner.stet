@@ -34,11 +34,17 @@ pub view Tuner() {
 
 fn verdict(strays: [tolerance.Stray], count: Size, limit: tolerance.Stray) -> Text {
   subject = if studio.jammed.is_empty() { "The brush" } else { "Unjammed, the brush" }
-  achieved = "{subject} strays by {percent(strays[count])} of the doodle’s size."
+  built = percent(strays[count])
+  (achieved, as_built): (Text, Str) = match studio.tinkered_stray {
+    none => ("{subject} strays by {built} of the doodle’s size.", "")
+    some(tinkered) =>
+      ("{subject} strays by {built} as built, and {percent(tinkered)} as tinkered.", " as built")
+  }
+
   if strays[count] > limit {
-    return "{achieved} That misses the tolerance, but there are no more wheels to add."
+    return "{achieved} That misses the tolerance{as_built}, but there are no more wheels to add."
   }
 
   if count <= 1 { return achieved }
-  "{achieved} With one wheel fewer, it would stray by {percent(strays[count - 1])}."
+  "{achieved} With one wheel fewer, it would stray by {percent(strays[count - 1])}{as_built}."
 }
