@@ -1,10 +1,15 @@
 // A doodle as it's written after the # of an address. That's a preset's name, or else a checksum, a
 // dot, and base64 of two bytes for each coordinate.
+//
+// A tinkered doodle has a checksum of the rest, the tolerance, the changes and its plain link, with
+// dots between them. The plain link goes last, so that no cut leaves just that.
 import codec
 import crc
+import ./change { Change, Changes, Degrees, Points, Speed }
 import ./doodle { Doodle }
 import ./presets { Preset }
 import ./stroke { most_points }
+import ./tolerance { Stray, stops }
 import ./vector { Vector }
 
 pub fn encode(drawn: Doodle) -> Text {
@@ -50,4 +55,60 @@ fn corners_in(text: Str) -> List<Vector>? {
   }
 
   corners
+}
+
+pub data Tinkering { tolerance: Stray, changes: Changes }
+
+// All that an address holds. It has no tinkering unless a wheel is changed.
+pub data Shared { drawn: Doodle, tinkering: Tinkering? }
+
+pub fn Shared.encode(self) -> Text {
+  tinkering = @tinkering else return encode(@drawn)
+  body = "{tinkering.tolerance}.{changes_text(tinkering.changes)}.{encode(@drawn)}"
+  "{checksum(body)}.{body}"
+}
+
+pub fn Shared.decode(text: Str) -> Shared fails Refusal {
+  body = checked_body(text) else fail Refusal.unreadable
+  (limit, some(rest)) = body.cut('.') else return Shared { drawn: decode(text), tinkering: none }
+  (changes, some(plain)) = rest.cut('.') else fail Refusal.unreadable
+  tinkering = Tinkering {
+    tolerance: stops.first_where(stop => "{stop}" == limit) else fail Refusal.unreadable,
+    changes: changes_in(changes) else fail Refusal.unreadable,
+  }
+
+  Shared { drawn: decode(plain), tinkering }
+}
+
+// Each changed wheel has its number, size, turns, an r if it's reversed, and start. What isn't set
+// is left blank, as in "2-100---_5--3-r-45".
+fn changes_text(changes: Changes) -> Text {
+  var entries = List<Text>()
+  for index, made in changes {
+    if made.is_empty() { continue }
+    way = if made.is_reversed { "r" } else { "" }
+    entries.push("{index + 1}-{field(made.size)}-{field(made.turns)}-{way}-{field(made.start)}")
+  }
+
+  entries.join("_")
+}
+
+fn field(setting: Int?) -> Text { setting.map(number => "{number}") else "" }
+
+fn changes_in(text: Str) -> Changes? {
+  var changes = change.no_changes()
+  for entry in text.split('_') {
+    [place, size, turns, way, start] = entry.split('-').list() else return none
+    number = try place.to_int()
+    if number < 1 or number > changes.size { return none }
+    changes[number - 1] = Change {
+      size: if size.is_empty() { none } else { try Points.of(try size.to_int()) },
+      turns: if turns.is_empty() { none } else { try Speed.of(try turns.to_int()) },
+      is_reversed: way == "r",
+      start: if start.is_empty() { none } else { try Degrees.of(try start.to_int()) },
+    }
+  }
+
+  // This refuses whatever the page wouldn't have written, such as a wheel that's named twice.
+  if changes_text(changes) == text { changes } else { none }
 }

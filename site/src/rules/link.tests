@@ -1,4 +1,4 @@
-import ./shapes { scribble, shuttle_link, square }
+import ./shapes { scribble, shuttle_link, square, with_checksum }
 
 test "a doodle reads back from its link" (corners: List<(u8, u8)>) {
   drawn = scribble(corners) else return
@@ -49,4 +49,77 @@ test "a link that's cut or changed anywhere never reads as another doodle" (
 test "links that have been shared go on opening, with or without a checksum" {
   expect decode(each("067576bb.AGQAZAH0AJYA-gHC", "AGQAZAH0AJYA-gHC")).corners
     == [Vector(100.0, 100.0), Vector(500.0, 150.0), Vector(250.0, 450.0)]
+}
+
+fn tinkered(drawn: Doodle, limit: Stray, made: [(u16, Change)]) -> Shared? {
+  var changes = change.no_changes()
+  for (index, one) in made { changes[index % 511] = one }
+  if changes == change.no_changes() { return none }
+  Shared { drawn, tinkering: Tinkering { tolerance: limit, changes } }
+}
+
+test "a tinkered doodle reads back from its link" (
+  corners: List<(u8, u8)>,
+  stop: u8,
+  made: List<(u16, Change)>,
+) {
+  drawn = scribble(corners) else Preset.star.doodle()
+  shared = tinkered(drawn, stops[stop % stops.size], made) else Shared { drawn, tinkering: none }
+  expect Shared.decode(shared.encode()) == shared
+}
+
+test "tinkered links that have been shared go on opening" {
+  made: List<(u16, Change)> = [
+    (0, Change { size: 300, start: 0 }),
+    (510, Change { size: 1, turns: 30, is_reversed: true, start: 359 }),
+  ]
+  expect tinkered(Preset.square.doodle(), 30, made)
+    == Shared.decode(with_checksum("30.1-300---0_511-1-30-r-359.square"))
+}
+
+test "a tinkered link that's cut or changed anywhere is refused" {
+  made: List<(u16, Change)> = [
+    (1, Change { size: 100 }),
+    (11, Change { turns: 12, is_reversed: true, start: 45 }),
+  ]
+  whole = (tinkered(each(Preset.square.doodle(), square()), 500, made)
+    else panic("it has changes")).encode()
+  for at in 0..whole.size {
+    (before, after) = (whole[..at], whole[at + 1..])
+    damaged: List<Text> = [whole[..at + 1], before + after, "{before}1{after}", "{before}.{after}"]
+    for text in damaged {
+      if text != whole { expect Shared.decode(text) fails :unreadable }
+    }
+  }
+}
+
+test "changes that are out of range or malformed are refused, though the checksum is right" {
+  changes = each(
+    "2-0---",
+    "2-301---",
+    "2--0--",
+    "2--31--",
+    "2----360",
+    "0-9---",
+    "512-9---",
+    "2-9---_2-8---",
+    "2-9---_3-301---",
+    "2-9--x-",
+    "2-9--",
+    "2-big---",
+    "2----",
+    "",
+  )
+  expect Shared.decode(with_checksum("500.{changes}.square")) fails :unreadable
+}
+
+test "a tolerance that the slider doesn't have is refused" {
+  expect Shared.decode(
+    with_checksum("{each("0", "501", "9000", "-500", "")}.2-9---.square")
+  ) fails :unreadable
+}
+
+test "a tinkered link is called too long only if its changes can be read" {
+  expect Shared.decode(with_checksum("500.2-9---.{shuttle_link(512)}")) fails :too_long
+  expect Shared.decode(with_checksum("500.2-0---.{shuttle_link(512)}")) fails :unreadable
 }
