@@ -7,6 +7,8 @@ import codec
 import crc
 import ./change { Change, Changes, Degrees, Points, Speed }
 import ./doodle { Doodle }
+import ./fit { Fit }
+import ./machine { Machine }
 import ./presets { Preset }
 import ./stroke { most_points }
 import ./tolerance { Stray, stops }
@@ -61,6 +63,37 @@ pub data Tinkering { tolerance: Stray, changes: Changes }
 
 // All that an address holds. It has no tinkering unless a wheel is changed.
 pub data Shared { drawn: Doodle, tinkering: Tinkering? }
+
+pub fn Shared.of(drawn: Doodle, rig: Machine) -> Shared {
+  claim (result.tinkering is none) == rig.is_as_built()
+
+  if rig.is_as_built() { return Shared { drawn, tinkering: none } }
+  Shared { drawn, tinkering: Tinkering { tolerance: rig.tolerance, changes: rig.changes } }
+}
+
+// A plain link opens at the tolerance that the slider already has.
+pub fn Shared.machine(self, slider: Stray) -> Machine {
+  claim result.is_free()
+  claim if @tinkering is none { result.is_as_built() and result.tolerance == slider }
+
+  var rig = Machine(Fit(@drawn), @tinkering?.tolerance else slider)
+  if @tinkering is some(tinkering) { rig.set_changes(tinkering.changes) }
+  rig
+}
+
+// What a tinkered link holds is enough to get the very same machine and picture, with no jams. This
+// is for the prover, and the page never runs it.
+pub fn opening_restores(drawn: Doodle, rig: Machine, slider: Stray) -> ProofOnly<Bool> {
+  proved require identical(rig.fit, Fit(drawn)) and not rig.is_as_built()
+
+  claim result
+
+  var freed = copy rig
+  freed.free_all()
+  opened = Shared.of(drawn, rig).machine(slider)
+  (earlier, later) = (freed.picture(), opened.picture())
+  proof_only(identical(opened, freed) and identical(later, earlier))
+}
 
 pub fn Shared.encode(self) -> Text {
   tinkering = @tinkering else return encode(@drawn)

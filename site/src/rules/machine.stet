@@ -249,7 +249,7 @@ pub proof fn putting_back_restores(rig: Machine) {
   claim chain.is_picture_of(rig.picture(), rig.fit.target.hub, rig.fit.wheels[..rig.count()])
 }
 
-// Those below state rules about several calls for the prover, and the page never runs them.
+// The two below state rules about several calls for the prover, and the page never runs them.
 pub fn jamming_leaves_arms(before: Machine, index: Size, tick: Tick) -> ProofOnly<Bool> {
   require index < before.count() and not before.is_jammed(index)
 
@@ -281,16 +281,4 @@ pub fn freeing_restores(
   after.toggle(index, freed_at)
   (earlier, later) = (before.picture(), after.picture())
   proof_only(identical(after, before) and identical(later, earlier))
-}
-
-// A doodle's wheels, a tolerance and the changes are all that it takes to get a picture again.
-pub fn rebuilding_restores(shared: Machine) -> ProofOnly<Bool> {
-  claim result
-
-  var freed = copy shared
-  freed.free_all()
-  var rebuilt = Machine(shared.fit, shared.tolerance)
-  rebuilt.set_changes(shared.changes)
-  (earlier, later) = (freed.picture(), rebuilt.picture())
-  proof_only(identical(rebuilt, freed) and identical(later, earlier))
 }

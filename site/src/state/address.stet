@@ -1,10 +1,10 @@
-// The address holds the doodle. So a reload keeps it, Back brings back the one before, and a link
-// shares it. Browsers don't send what follows the # to any server.
+// The address holds the doodle, and any tinkering. So a reload keeps it, Back brings back the one
+// before, and a link shares it. Browsers don't send what follows the # to any server.
 import browser
 import router
 import widgets/toasts
 import ../rules/doodle { Doodle }
-import ../rules/link
+import ../rules/link { Shared }
 import ../rules/presets
 import ./shelf
 import ./studio
@@ -14,23 +14,31 @@ pub var has_shown_own = false
 
 pub fn go_to(drawn: Doodle) {
   // The doodle that's on the wall may have left the gallery, and been drawn again.
-  if drawn == studio.drawn { shelf.keep(drawn) } else { router.step("#{link.encode(drawn)}") }
+  if drawn == studio.drawn and studio.rig.is_as_built() {
+    shelf.keep(drawn)
+  } else {
+    router.step("#{link.encode(drawn)}")
+  }
 }
+
+// This adds no step to Back.
+pub fn match_wall() { router.replace("#{studio.to_share().encode()}") }
 
 task follow_address {
   restart on router.fragment()
 
-  drawn = link.decode(router.fragment()) catch refusal {
+  opened = Shared.decode(router.fragment()) catch refusal {
     toasts.show(words_for(refusal), kind: :warning)
-    router.replace("#{link.encode(studio.drawn)}")
+    match_wall()
     return
   }
 
-  // A refused link leads back to the wall's doodle, and that doesn't count as opening it.
-  if drawn == studio.drawn { return }
-  if not presets.is_preset(drawn) { @has_shown_own = true }
-  shelf.keep(drawn)
-  studio.mount(drawn)
+  // Tinkering and a refused link both lead to the wall's own address, and don't count as opening
+  // it.
+  if opened == studio.to_share() { return }
+  if not presets.is_preset(opened.drawn) { @has_shown_own = true }
+  shelf.keep(opened.drawn)
+  studio.mount(opened)
 }
 
 table words_for(refusal: link.Refusal) -> Str {

@@ -1,7 +1,8 @@
 import random
 import test_tabs { BrowserTab, css, open_tab }
 import ../reading {
-  doodle_path, draw, open_square, own_paths, path, square_path, triangle, triangle_path,
+  doodle_path, draw, enter, is_on_diagonal, jammed, open_bench, open_square, own_paths, path,
+  position, radius, slide_to, square_path, tinker, triangle, triangle_path,
 }
 import ../rules/link
 import ../rules/presets { Preset }
@@ -160,4 +161,126 @@ test "however two tabs move about, both offer the six newest doodles that either
   }
 
   expect pushed_out >= 3
+}
+
+test "a reload keeps the tolerance, and the changes of a wheel that's off the wall" {
+  tab = open_bench()
+  tinker(tab, 3, "Size", 50)
+  expect is_on_diagonal(position(tab, ".brush"), 96.2)
+  slide_to(tab, 1000)
+  expect tab.value("Wheel") == "2"
+  expect tab.texts(css(".tally")) == ["1 wheel is changed, and is off the wall."]
+  expect tab.has_text(css(".verdict"), "7.03%") and not tab.has_text(css(".verdict"), "tinkered")
+
+  tab.reload()
+  expect tab.texts(css(".limit")) == ["Tolerance 10%"]
+  slide_to(tab, 200)
+  expect is_on_diagonal(path(tab, ".picture")[0], 96.2)
+  expect tab.has_text(css(".verdict"), "10.69% as tinkered")
+}
+
+fn copied_address(tab: BrowserTab) -> Text {
+  tab.click("Copy link")
+  copied = tab.copied() else panic("nothing was copied")
+  "/#{copied.cut('#').1 else panic("the link has no doodle")}"
+}
+
+test "a tinkered link opens in another browser, and tinkering adds no steps to Back" {
+  tab = open_bench()
+  slide_to(tab, 500)
+  for size in [60, 100] { tinker(tab, 2, "Size", size) }
+  copied = copied_address(tab)
+
+  friend = open_tab(copied, browser: "friend")
+  expect friend.texts(css(".count, .limit")) == ["3 wheels", "Tolerance 5%"]
+  expect is_on_diagonal(path(friend, ".picture")[0], 80.7) and own_paths(friend).is_empty()
+  expect path(friend, ".picture") == path(tab, ".picture")
+
+  tab.click("Square")
+  expect tab.texts(css(".tally")) == ["No wheel is changed."] and tab.address() == "/#square"
+  tab.back()
+  expect radius(tab, 2) == 100.0 and tab.address() == copied
+  tab.back()
+  expect tab.texts(css(".gallery [aria-pressed=true]")) == ["Cat"]
+  expect tab.count(css(".changed")) == 0
+}
+
+test "a tinkered link that's cut short leaves the wall, its jams and its address as they were" {
+  tab = open_bench()
+  tinker(tab, 2, "Size", 100)
+  copied = copied_address(tab)
+  tinker(tab, 3, "Turns", 2)
+  tab.click(css("#wheel-0"))
+  (line, address) = (path(tab, ".picture"), tab.address())
+  tab.visit(copied[..copied.size - 3])
+  expect tab.is_visible(unreadable)
+  expect path(tab, ".picture") == line and jammed(tab) == ["1"] and tab.address() == address
+}
+
+test "the gallery keeps a tinkered link's plain doodle, and choosing or drawing that starts afresh" {
+  plain = link.encode(polygon(triangle))
+  tab = open_tab("/#{with_checksum("500.2-100---.{plain}")}")
+  expect own_paths(tab) == [triangle_path] and tab.stored_keys(:local) == ["doodle/{plain}"]
+  if each(true, false) { tab.click("Yours 1") } else { draw(tab, triangle) }
+  expect tab.count(css(".changed")) == 0 and tab.address() == "/#{plain}"
+  tab.back()
+  expect radius(tab, 2) == 100.0 and own_paths(tab) == [triangle_path]
+}
+
+test "tinkering doesn't bring back a forgotten doodle" {
+  tab = open_tab("/#{link.encode(polygon(triangle))}")
+  for label in ["Rest", "Forget mine", "Forget", "Tinker"] { tab.click(label) }
+  enter(tab, "Size", "100")
+  tab.click("Put back")
+  expect own_paths(tab).is_empty()
+}
+
+// A browser ignores changes of address once they've come too fast.
+test "the last of hundreds of quick steps is the one that a reload or Back finds" {
+  set_time_limit(120s)
+  tab = open_bench()
+  slide_to(tab, 1400)
+  tab.press_in("Size slider", "home")
+  tab.key_down("right")
+  for _ in 0..208 { tab.key_repeat("right") }
+  tab.key_up("right")
+  tab.click("Star")
+  tab.back()
+  expect radius(tab, 1) == 210.0
+  tab.press_in("Size slider", "right")
+  tab.reload()
+  expect radius(tab, 1) == 211.0
+}
+
+type Fiddle = resize | reverse_turns | jam | slide | put_back | choose | back
+
+test "however you tinker and move about, the address opens to your picture with its wheels free" {
+  set_time_limit(120s)
+  (tab, friend) = (open_bench(), open_tab("/", browser: "friend"))
+  friend.click("Rest")
+  var dice = random.new(1), compared = 0
+  for _ in 0..40 {
+    nth = 1 + dice.below(tab.count(css(".pegs button")))
+    match Fiddle.all[dice.below(Fiddle.all.size)] {
+      :resize => tinker(tab, nth, "Size", 1 + dice.below(300))
+      :reverse_turns => tab.click(css(".bench [aria-pressed=false]"))
+      :jam => tab.click(css("#wheel-{nth - 1}"))
+      :slide => slide_to(tab, [200, 500, 1000][dice.below(3)])
+      :put_back => tab.press_in("Put back", "enter")
+      :choose => tab.click("Square")
+      :back => if tab.address() == "/#square" { tab.back() }
+    }
+
+    if tab.texts(css(".tally")) == ["No wheel is changed."] {
+      expect not tab.address().has('.')
+      continue
+    }
+
+    if friend.address() != tab.address() { friend.visit(tab.address()) }
+    free_line = path(tab, if jammed(tab).is_empty() { ".picture" } else { ".earlier" })
+    expect path(friend, ".picture") == free_line and jammed(friend).is_empty()
+    compared += 1
+  }
+
+  expect compared >= 15
 }

@@ -1,8 +1,8 @@
 // The doodle on the wall, and the machine that retraces it.
 import ../rules/bulges { Loss }
 import ../rules/change { Changes }
-import ../rules/doodle { Doodle }
 import ../rules/fit { Fit }
+import ../rules/link { Shared }
 import ../rules/machine { Machine }
 import ../rules/presets { Preset }
 import ../rules/tolerance { Stray }
@@ -36,9 +36,12 @@ pub live tinkered_stray: Stray? = if @rig.changed_on_wall() == 0 {
 // Where the machine shows, which is what taps and the close-up go by.
 pub live pose = @rig.pose(walk.tick).moved_by(glide.lag)
 
-pub fn mount(next: Doodle) {
-  @drawn = next
-  @rig = Machine(Fit(next), @rig.tolerance)
+// What a link to the wall has to hold.
+pub fn to_share() -> Shared { Shared.of(@drawn, @rig) }
+
+pub fn mount(opened: Shared) {
+  @drawn = opened.drawn
+  @rig = opened.machine(@rig.tolerance)
   @picked = 0
   forget_missing_wheel()
   glide.settle()

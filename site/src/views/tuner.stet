@@ -1,6 +1,7 @@
 // The tolerance slider, and what it comes to in wheels.
 import ../rules/tolerance { percent, stops }
 import ../state/studio
+import ../state/tinkering
 import ./chart { Chart }
 
 pub view Tuner() {
@@ -23,7 +24,7 @@ pub view Tuner() {
         min="0"
         max={stops.size - 1}
         value={@stop}
-        on.input={studio.set_tolerance(stops[value])}
+        on.input={tinkering.set_tolerance(stops[value])}
       />
       "Fine"
     </div>
