@@ -129,16 +129,18 @@ pub fn Machine.picture(self) -> List<Vector> {
   chain.picture(@fit.target.hub, @turning())
 }
 
-// How far the picture would stray with no jams.
-pub fn Machine.tinkered_stray(self) -> Stray {
-  claim every limit: Stray {
-    fit.meets(@fit.target, @free_wheels(), limit) == (result <= limit)
-  }
+// How far a picture strays from the doodle.
+pub fn Machine.stray_of(self, line: [Vector]) -> Stray {
+  require line.size == chain.picture_steps + 1
+
+  claim every limit: Stray { fit.retraces(@fit.target, line, limit) == (result <= limit) }
 
   // It's measured just as the stray as built is.
-  claim if @changed_on_wall() == 0 { result == @fit.strays[@jams.size] }
+  claim if @changed_on_wall() == 0 and chain.is_picture_of(line, @fit.target.hub, @free_wheels()) {
+    result == @fit.strays[@jams.size]
+  }
 
-  fit.worst_stray(@fit.target, chain.picture(@fit.target.hub, @free_wheels()))
+  fit.worst_stray(@fit.target, line)
 }
 
 // Where each mounted wheel's axle is at some moment, and where the brush is.

@@ -101,8 +101,8 @@ test "a wheel that's taken off keeps its changes" {
 
 test "the tinkered stray is the worst along the line that has no jams" (steps: List<Step>) {
   var rig = machine_after(steps)
-  reported = F64(rig.tinkered_stray())
   rig.free_all()
+  reported = F64(rig.stray_of(rig.picture()))
   exact = worst_miss(square().corners, rig.picture()) / 400.0 * 10_000.0
   expect exact - 1e-6 <= reported <= exact + 1.0 + 1e-6
 }

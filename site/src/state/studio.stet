@@ -27,10 +27,11 @@ pub live wheels = @rig.wheels()
 pub live picture = @rig.picture()
 pub live loss: Loss? = if @jammed.is_empty() { none } else { Loss(@rig) }
 
+// It goes by the picture with no jams, which during one is the dotted line.
 pub live tinkered_stray: Stray? = if @rig.changed_on_wall() == 0 {
   none
 } else {
-  @rig.tinkered_stray()
+  @rig.stray_of(@loss?.whole else @picture)
 }
 
 // Where the machine shows, which is what taps and the close-up go by.
