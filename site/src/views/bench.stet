@@ -17,7 +17,7 @@ pub view Bench() {
   }
 
   task drop_refusal {
-    restart on studio.rig.changes
+    restart on studio.drawn, studio.rig.changes
 
     @refusal = ""
   }
@@ -79,8 +79,9 @@ view Picker(edit refusal: Text) {
     }
   }
 
+  // This leaves any refusal, which may be of an entry that this very click has ended.
   fn step(by: Int) {
-    if 1 <= @number + by <= @count { enter(@number + by) }
+    if 1 <= @number + by <= @count { studio.pick(@number + by - 1) }
   }
 
   <div class="picker">
@@ -167,13 +168,27 @@ view Direction() {
 
 // What's typed counts only at Enter or on leaving, or else a refused 31 would first have set 3.
 view Entry(label: Str, shown: Text, on.enter: Int?, on.up, on.down) {
+  var text = shown
+
+  // An unfinished entry mustn't pass to another wheel, even one with the same value.
+  task start_over {
+    restart on shown, studio.picked, studio.drawn
+
+    @text = shown
+  }
+
+  fn finish() {
+    on.enter(@text.trim().to_int())
+    @text = shown
+  }
+
   <input
     class="entry"
     inputmode="numeric"
     autocomplete="off"
     aria-label={label}
-    value={shown}
-    on.change={on.enter(value.trim().to_int())}
+    value={edit @text}
+    on.change={finish()}
     on.keydown.up.prevent={on.up()}
     on.keydown.down.prevent={on.down()}
   />

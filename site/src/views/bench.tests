@@ -39,7 +39,7 @@ test "a wheel that isn't mounted can't be picked" {
     enter(tab, "Wheel", typed)
     expect tab.texts(css(".refusal")) == ["Wheel must be a whole number from 1 to 8."]
     expect_pick(tab, tried + 1)
-    tab.click("Next")
+    enter(tab, "Wheel", "{tried + 2}")
   }
 }
 
@@ -131,4 +131,40 @@ test "as the bench opens, it's on the screen with the whole wall and the rack" {
 
   expect not tab.bounding_box(css(".bench")).overlaps(tab.bounding_box(css(".wall")))
   expect not tab.overflows_horizontally(css("html, .bench"))
+}
+
+test "an entry that's ended by Next is still refused in words, until the doodle changes" {
+  tab = open_bench()
+  tab.type("Size", "500")
+  tab.click("Next")
+  expect tab.texts(css(".refusal")) == ["Size must be a whole number from 1 to 300."]
+  tab.click("Star")
+  expect not tab.has_text(css(".bench"), "must be")
+}
+
+// All of the square's wheels start at 225, and Back doesn't take the focus from a field.
+test "an unfinished entry doesn't pass to another wheel" {
+  tab = open_bench()
+  tinker(tab, 2, "Size", 100)
+  tab.click("Square")
+  tab.click("Next")
+  tab.type("Start", "45")
+  tab.back()
+  tab.click("Rest")
+  expect tab.value("Wheel") == "1" and tab.value("Start") == "225"
+}
+
+test "clicking about at random on the bench breaks nothing" {
+  set_time_limit(120s)
+  tab = open_bench()
+  tinker(tab, 2, "Size", 100)
+  tab.set_frame_rate(4)
+  tab.run_random_steps(40)
+}
+
+test "a click from the wheel's number into a field picks the wheel, and lands in the field" {
+  tab = open_bench()
+  tab.type("Wheel", "2")
+  tab.click("Size")
+  expect tab.is_focused("Size") and tab.value("Size") == "25.5"
 }
