@@ -6,7 +6,7 @@ p { margin: 0; font-size: 0.8rem }
 .pegs { display: flex; gap: 0.25rem; padding: 0.25rem 0.2rem 0.4rem; overflow-x: auto; scrollbar-width: thin }
 .tile { flex: 0 0 3.3rem; padding-top: 0.15rem; font-size: 0.8rem; white-space: nowrap }
 .tile[aria-current] { border-color: var(--pick); box-shadow: 0 0 0 1.5px var(--pick) }
-svg { grid-area: 1 / 1; width: 2.5rem; height: 2.5rem; margin-top: 0.45rem; content-visibility: auto }
+svg { grid-area: 1 / 1; width: 2.5rem; height: 2.5rem; margin-top: 0.45rem; contain: strict }
 
 /* These share the wheel's cell, since positioning hundreds of them would slow every frame. */
 .place, .changed { grid-area: 1 / 1; align-self: start; margin-inline: 0.15rem; line-height: 1 }
