@@ -1,6 +1,6 @@
 // The wheels that are on the wall, and which of them are changed or jammed.
 import ./chain
-import ./change { Changes }
+import ./change { Change, Changes }
 import ./fit { Fit }
 import ./tolerance { Stray, loosest }
 import ./vector { Vector }
@@ -51,9 +51,15 @@ pub fn Machine.jammed(self) -> List<Size> {
 pub fn Machine.is_changed(self, index: Size) -> Bool { not @changes[index].is_empty() }
 
 // Whether no wheel is changed, on the wall or off it.
-pub fn Machine.is_as_built(self) -> Bool { @changes.all(made => made.is_empty()) }
+pub fn Machine.is_as_built(self) -> Bool {
+  claim result == every made in @changes { made == Change {} }
+
+  @changes.all(made => made.is_empty())
+}
 
 pub fn Machine.changed_on_wall(self) -> Size {
+  claim (result == 0) == every index in 0..@jams.size { @changes[index] == Change {} }
+
   @changes[..@count()].count(made => not made.is_empty())
 }
 
