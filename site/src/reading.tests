@@ -49,6 +49,13 @@ pub fn slide_to(tab: BrowserTab, limit: tolerance.Stray) {
   tab.type("Tolerance", "{tolerance.stops.find(limit) else panic("the slider has no such stop")}")
 }
 
+// The stop that the slider's thumb shows at.
+pub fn thumb(tab: BrowserTab) -> tolerance.Stray {
+  tolerance.stops[tab.value("Tolerance").to_int() else panic("a slider's value is a number")]
+}
+
+pub fn reading(tab: BrowserTab) -> Text { tab.texts(css(".count, .limit b")).join(" at ") }
+
 pub fn attribute(tab: BrowserTab, selector: Str, name: Str) -> Text {
   tab.attribute(css(selector), name) else panic("the attribute is missing")
 }

@@ -10,6 +10,17 @@ import ./wheel { Wheel, lap }
 // the corners.
 pub data Target { samples: Samples, course: Course, corners: List<Corner>, span: F64, hub: Vector }
 
+fn Target.of(drawn: Doodle) -> Target {
+  samples = drawn.samples()
+  Target {
+    samples,
+    course: drawn.course(),
+    corners: drawn.timed_corners(),
+    span: doodle.span(drawn.corners),
+    hub: fourier.hub(samples),
+  }
+}
+
 // Whether a picture stays within `limit` of the doodle, at the start of each stroke and at each
 // corner. Both lines run straight between those moments, so they're never further apart there.
 pub spec fn retraces(target: Target, picture: [Vector], limit: Stray) -> Bool {
@@ -60,19 +71,20 @@ pub fn Fit.new(drawn: Doodle) -> Fit {
   claim identical(result.target.corners, drawn.timed_corners())
   claim identical(result.target.span, doodle.span(drawn.corners))
 
-  samples = drawn.samples()
-  target = Target {
-    samples,
-    course: drawn.course(),
-    corners: drawn.timed_corners(),
-    span: doodle.span(drawn.corners),
-    hub: fourier.hub(samples),
-  }
-
+  target = Target.of(drawn)
   proof hub_alone_misses(drawn, target)
-  var wheels = fourier.wheels(samples)
+  var wheels = fourier.wheels(target.samples)
   wheels.sort_with((a, b) => a.radius > b.radius)
   Fit { target, wheels, strays: measure(target, wheels) }
+}
+
+// Whether it takes a wheel to meet this tolerance. Asking a Fit would be far slower.
+pub fn mounts_a_wheel(drawn: Doodle, limit: Stray) -> Bool {
+  claim result == (limit < Fit(drawn).strays[0])
+
+  if limit <= tolerance.loosest { return true }
+  target = Target.of(drawn)
+  limit < worst_stray(target, chain.picture(target.hub, []))
 }
 
 // A doodle has a sample that's far from its hub, and each sample is a point of its course.

@@ -11,7 +11,7 @@ import ./fit { Fit }
 import ./machine { Machine }
 import ./presets { Preset }
 import ./stroke { most_points }
-import ./tolerance { Stray, stops }
+import ./tolerance { Stray, loosest, tightest }
 import ./vector { Vector }
 
 pub fn encode(drawn: Doodle) -> Text {
@@ -71,12 +71,14 @@ pub fn Shared.of(drawn: Doodle, rig: Machine) -> Shared {
   Shared { drawn, tinkering: Tinkering { tolerance: rig.tolerance, changes: rig.changes } }
 }
 
-// A plain link opens at the tolerance that the slider already has.
+// A plain link opens at the present tolerance, brought within the slider's ends.
 pub fn Shared.machine(self, slider: Stray) -> Machine {
   claim result.is_free()
-  claim if @tinkering is none { result.is_as_built() and result.tolerance == slider }
+  claim if @tinkering is none {
+    result.is_as_built() and result.tolerance == max(tightest, min(slider, loosest))
+  }
 
-  var rig = Machine(Fit(@drawn), @tinkering?.tolerance else slider)
+  var rig = Machine(Fit(@drawn), @tinkering?.tolerance else slider.clamp(tightest, loosest))
   if @tinkering is some(tinkering) { rig.set_changes(tinkering.changes) }
   rig
 }
@@ -106,11 +108,18 @@ pub fn Shared.decode(text: Str) -> Shared fails Refusal {
   (limit, some(rest)) = body.cut('.') else return Shared { drawn: decode(text), tinkering: none }
   (changes, some(plain)) = rest.cut('.') else fail Refusal.unreadable
   tinkering = Tinkering {
-    tolerance: stops.first_where(stop => "{stop}" == limit) else fail Refusal.unreadable,
+    tolerance: tolerance_in(limit) else fail Refusal.unreadable,
     changes: changes_in(changes) else fail Refusal.unreadable,
   }
 
-  Shared { drawn: decode(plain), tinkering }
+  drawn = decode(plain)
+  if not fit.mounts_a_wheel(drawn, tinkering.tolerance) { fail Refusal.unreadable }
+  Shared { drawn, tinkering }
+}
+
+fn tolerance_in(text: Str) -> Stray? {
+  number = try text.to_int()
+  if "{number}" == text { Stray.of(number) } else { none }
 }
 
 // Each changed wheel has its number, size, turns, an r if it's reversed, and start. What isn't set

@@ -60,11 +60,12 @@ fn tinkered(drawn: Doodle, limit: Stray, made: [(u16, Change)]) -> Shared? {
 
 test "a tinkered doodle reads back from its link" (
   corners: List<(u8, u8)>,
-  stop: u8,
+  number: u16,
   made: List<(u16, Change)>,
 ) {
   drawn = scribble(corners) else Preset.star.doodle()
-  shared = tinkered(drawn, stops[stop % stops.size], made) else Shared { drawn, tinkering: none }
+  limit = Int(number) % Fit(drawn).strays[0]
+  shared = tinkered(drawn, limit, made) else Shared { drawn, tinkering: none }
   expect Shared.decode(shared.encode()) == shared
 }
 
@@ -113,10 +114,22 @@ test "changes that are out of range or malformed are refused, though the checksu
   expect Shared.decode(with_checksum("500.{changes}.square")) fails :unreadable
 }
 
-test "a tolerance that the slider doesn't have is refused" {
-  expect Shared.decode(
-    with_checksum("{each("0", "501", "9000", "-500", "")}.2-9---.square")
-  ) fails :unreadable
+// With no wheels, the square strays by 70.72%.
+test "a tolerance that's malformed, or would mount no wheel, is refused" {
+  limit = each("7072", "9000", "99999999999999999999", "-500", "+500", "0500", "5e2", "")
+  expect Shared.decode(with_checksum("{limit}.2-9---.square")) fails :unreadable
+}
+
+test "a link's tolerance needn't be a stop, or within the slider's ends" {
+  (limit, count) = each((0, 511), (29, 45), (501, 3), (7071, 1))
+  rig = Shared.decode(with_checksum("{limit}.2-9---.square")).machine(200)
+  expect rig.tolerance == limit and rig.count() == count
+}
+
+test "a plain doodle keeps the tolerance, brought within the slider's ends" {
+  plain = Shared.decode("star")
+  expect [0, 29, 30, 143, 4000, 4713, 9000].map(limit => plain.machine(limit).tolerance)
+    == [30, 30, 30, 143, 4000, 4000, 4000]
 }
 
 test "a tinkered link is called too long only if its changes can be read" {

@@ -2,7 +2,7 @@
 import ./chain
 import ./change { Change, Changes }
 import ./fit { Fit }
-import ./tolerance { Stray, loosest }
+import ./tolerance { Stray }
 import ./vector { Vector }
 import ./wheel { Tick, Wheel, lap }
 
@@ -16,10 +16,12 @@ pub type Machine {
   pub readonly jams: List<Tick?>,
 }
   claim @fit.is_first_to_meet(@jams.size, @tolerance)
-  // At every stop of the slider, there's a wheel on the wall.
-  claim if @tolerance <= loosest { @jams.size >= 1 }
+  // There's always a wheel on the wall.
+  claim @jams.size >= 1
 
 pub fn Machine.new(take fitted: Fit, limit: Stray) -> Machine {
+  require limit < fitted.strays[0]
+
   claim identical(result.fit, fitted) and result.tolerance == limit
   claim result.is_free() and result.is_as_built()
 
@@ -184,6 +186,8 @@ pub proof fn brush_paints_picture(rig: Machine, step: Size) {
 
 // A wheel that stays on keeps its jam. One that's taken off loses it, so no jam is ever hidden.
 pub fn Machine.set_tolerance(edit self, limit: Stray) {
+  require limit < @fit.strays[0]
+
   claim @tolerance == limit and identical(@fit, old @fit)
   claim identical(@changes, old @changes)
   claim every index, jam in @jams {

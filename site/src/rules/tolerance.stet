@@ -11,6 +11,23 @@ pub const stops: List<Stray> = [
 ]
 
 pub const loosest: Stray = stops[0]
+pub const tightest: Stray = stops[stops.size - 1]
+
+// The place among the stops of the one that's nearest to a tolerance, or the looser of two.
+pub fn nearest_stop(limit: Stray) -> Size {
+  claim result < stops.size
+  claim every stop in stops { (stops[result] - limit).abs() <= (stop - limit).abs() }
+  claim every stop in stops {
+    if (stop - limit).abs() == (stops[result] - limit).abs() { stop <= stops[result] }
+  }
+
+  var nearest: Size = 0
+  for place, stop in stops {
+    if (stop - limit).abs() < (stops[nearest] - limit).abs() { nearest = place }
+  }
+
+  nearest
+}
 
 // This rounds up, so that a brush which is just over the tolerance never passes as within it.
 pub fn stray(distance: F64, span: F64) -> Stray {
@@ -24,5 +41,9 @@ pub fn stray(distance: F64, span: F64) -> Stray {
 pub fn percent(amount: Stray) -> Text { "{F64(amount) / 100.0}%" }
 
 expect stops == stops.sorted().reversed()
+
+expect [9000, 3750, 3749, 159, 130, 129, 30, 0].map(limit => stops[nearest_stop(limit)])
+  == [4000, 4000, 3500, 160, 140, 120, 30, 30]
+
 expect stray(100.0, 400.0) == 2500 and stray(100.001, 400.0) == 2501
 expect percent(2500) == "25%" and percent(250) == "2.5%" and percent(7) == "0.07%"

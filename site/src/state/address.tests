@@ -217,6 +217,13 @@ test "a tinkered link that's cut short leaves the wall, its jams and its address
   expect path(tab, ".picture") == line and jammed(tab) == ["1"] and tab.address() == address
 }
 
+test "a link whose tolerance would mount no wheel leaves the wall and the gallery as they were" {
+  tab = open_square()
+  tab.visit("/#{with_checksum("9000.2-100---.{link.encode(polygon(triangle))}")}")
+  expect tab.is_visible(unreadable) and tab.address() == "/#square"
+  expect doodle_path(tab) == square_path and own_paths(tab).is_empty()
+}
+
 test "the gallery keeps a tinkered link's plain doodle, and choosing or drawing that starts afresh" {
   plain = link.encode(polygon(triangle))
   tab = open_tab("/#{with_checksum("500.2-100---.{plain}")}")

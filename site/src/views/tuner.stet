@@ -7,7 +7,7 @@ import ./chart { Chart }
 pub view Tuner() {
   live limit = studio.rig.tolerance
   live count = studio.rig.count()
-  live stop: Int = stops.find(@limit) else panic("the tolerance is always one of the stops")
+  live stop: Int = tolerance.nearest_stop(@limit)
 
   <section class="tuner">
     <h2>"Choose how close is close enough"</h2>
