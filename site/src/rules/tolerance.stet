@@ -29,6 +29,25 @@ pub fn nearest_stop(limit: Stray) -> Size {
   nearest
 }
 
+// These two give the next stop, if there's one that way.
+pub fn looser_stop(limit: Stray) -> Stray? {
+  claim match result {
+    some(next) => stops.has(next) and next > limit and not stops.any(stop => limit < stop < next)
+    none => limit >= loosest
+  }
+
+  stops.last_where(stop => stop > limit)
+}
+
+pub fn tighter_stop(limit: Stray) -> Stray? {
+  claim match result {
+    some(next) => stops.has(next) and next < limit and not stops.any(stop => next < stop < limit)
+    none => limit <= tightest
+  }
+
+  stops.first_where(stop => stop < limit)
+}
+
 // This rounds up, so that a brush which is just over the tolerance never passes as within it.
 pub fn stray(distance: F64, span: F64) -> Stray {
   claim if 0.0 <= distance <= 1e6 and 1.0 <= span <= 1e3 {

@@ -9,6 +9,20 @@ pub view Tuner() {
   live count = studio.rig.count()
   live stop: Int = tolerance.nearest_stop(@limit)
 
+  // The slider's own keys would set off from the nearest stop, and so could skip it.
+  fn step_by_key(event: KeyEvent) {
+    if event.alt or event.ctrl or event.meta { return }
+    match event.key {
+      "ArrowUp" | "ArrowRight" => move_to(tolerance.tighter_stop(@limit))
+      "ArrowDown" | "ArrowLeft" => move_to(tolerance.looser_stop(@limit))
+      "Home" => move_to(tolerance.loosest)
+      "End" => move_to(tolerance.tightest)
+      else => return
+    }
+
+    event.prevent_default()
+  }
+
   <section class="tuner">
     <h2>"Choose how close is close enough"</h2>
     <div class="reading">
@@ -25,12 +39,17 @@ pub view Tuner() {
         max={stops.size - 1}
         value={@stop}
         on.input={tinkering.set_tolerance(stops[value])}
+        on.keydown={step_by_key(event)}
       />
       "Fine"
     </div>
     <Chart/>
     <p class="verdict muted">{verdict(studio.rig.fit.strays, @count, @limit)}</p>
   </section>
+}
+
+fn move_to(next: tolerance.Stray?) {
+  if next is some(limit) and limit != studio.rig.tolerance { tinkering.set_tolerance(limit) }
 }
 
 fn verdict(strays: [tolerance.Stray], count: Size, limit: tolerance.Stray) -> Text {
