@@ -2,7 +2,7 @@ import test_tabs { css, open_tab }
 import ./reading { draw, is_circle, open_fine_cat, open_square, path, slide_to }
 import ./rules/link
 import ./rules/presets { Preset }
-import ./rules/shapes { distance_to_line, polygon, worst_miss }
+import ./rules/shapes { distance_to_line, worst_miss, zigzag }
 import ./rules/vector { Vector }
 
 with test_tabs
@@ -60,14 +60,13 @@ test "the paint comes within the tolerance of the tips of the fish's fins" {
 }
 
 test "if all of the wheels together miss the tolerance, the page says so" {
-  zigzag = polygon(List.filled_by(50, n => (70 + 10 * n, 70 + n % 2 * 500)))
-  tab = open_tab("/#{link.encode(zigzag)}")
+  tab = open_tab("/#{link.encode(zigzag())}")
   expect tab.texts(css(".count, .verdict")) == [
     "511 wheels",
     "The brush strays by 3.33% of the doodle’s size. That misses the tolerance, but there are no more wheels to add.",
   ]
 
-  worst = worst_miss(zigzag.corners, path(tab, ".picture"))
+  worst = worst_miss(zigzag().corners, path(tab, ".picture"))
   expect 500.0 * 0.0332 - 0.01 < worst <= 500.0 * 0.0333 + 0.01
 }
 

@@ -148,3 +148,9 @@ pub spec fn Fit.is_first_to_meet(self, count: Size, limit: Stray) -> Bool {
     and (meets(@target, @wheels[..count], limit) or count == @wheels.size)
     and every fewer in 0..count { not meets(@target, @wheels[..fewer], limit) }
 }
+
+// Whether this count strays less than every smaller one. If it doesn't, a smaller one meets its
+// stray first.
+pub spec fn Fit.is_closest_yet(self, count: Size) -> Bool {
+  every fewer in 0..count { @strays[count] < @strays[fewer] }
+}

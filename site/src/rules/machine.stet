@@ -203,6 +203,36 @@ pub fn Machine.set_tolerance(edit self, limit: Stray) {
   @tolerance = limit
 }
 
+// The tolerance that More sets, or none if it has nowhere to go. The wheels stop at the first count
+// that meets the tolerance, so both buttons pass over a count that's no closer than a smaller one.
+pub fn Machine.tolerance_for_more(self) -> Stray? {
+  claim match result {
+    some(limit) => any next in @count() + 1..=@fit.wheels.size {
+      limit == @fit.strays[next]
+        and @fit.is_first_to_meet(next, limit)
+        and every passed in @count() + 1..next { not @fit.is_closest_yet(passed) }
+    }
+    none => every other in @count() + 1..=@fit.wheels.size { not @fit.is_closest_yet(other) }
+  }
+
+  @fit.strays[@count()..].first_where(worst => worst < @fit.strays[@count()])
+}
+
+// The same for Fewer, which never takes off the only wheel that's left.
+pub fn Machine.tolerance_for_fewer(self) -> Stray? {
+  claim match result {
+    some(limit) => any next in 1..@count() {
+      limit == @fit.strays[next]
+        and @fit.is_first_to_meet(next, limit)
+        and every passed in next + 1..@count() { not @fit.is_closest_yet(passed) }
+    }
+    none => every other in 1..@count() { not @fit.is_closest_yet(other) }
+  }
+
+  closest = @fit.strays[..@count()].min() else panic("a wheel is always mounted")
+  if closest < @fit.strays[0] { closest } else { none }
+}
+
 // Jams a wheel where it stands at `tick`, or frees it if it's jammed.
 pub fn Machine.toggle(edit self, index: Size, tick: Tick) {
   require index < @count()
@@ -261,7 +291,7 @@ pub proof fn putting_back_restores(rig: Machine) {
   claim chain.is_picture_of(rig.picture(), rig.fit.target.hub, rig.fit.wheels[..rig.count()])
 }
 
-// The two below state rules about several calls for the prover, and the page never runs them.
+// Those below state rules about several calls for the prover, and the page never runs them.
 pub fn jamming_leaves_arms(before: Machine, index: Size, tick: Tick) -> ProofOnly<Bool> {
   require index < before.count() and not before.is_jammed(index)
 
@@ -293,4 +323,18 @@ pub fn freeing_restores(
   after.toggle(index, freed_at)
   (earlier, later) = (before.picture(), after.picture())
   proof_only(identical(after, before) and identical(later, earlier))
+}
+
+pub fn fewer_undoes_more(before: Machine) -> ProofOnly<Bool> {
+  claim result
+
+  var after = copy before
+  after.set_tolerance(before.tolerance_for_more() else return proof_only(true))
+  after.set_tolerance(after.tolerance_for_fewer() else return proof_only(false))
+  (earlier, later) = (before.picture(), after.picture())
+  proof_only(
+    identical(after.jams, before.jams)
+      and identical(after.changes, before.changes)
+      and identical(later, earlier)
+  )
 }

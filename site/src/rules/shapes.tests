@@ -26,6 +26,12 @@ pub fn repeated(corners: [Vector], times: Size) -> List<Vector> {
 // Its sides are 400 long, its middle is at (300, 320), and it's drawn clockwise.
 pub fn square() -> Doodle { polygon([(100, 120), (500, 120), (500, 520), (100, 520)]) }
 
+// It strays by 70.72% with no wheels, 72.36% with one and 50.39% with two.
+pub fn bow_tie() -> Doodle { polygon([(100, 100), (500, 500), (500, 100), (100, 500)]) }
+
+// No number of wheels brings it within 3.3%.
+pub fn zigzag() -> Doodle { polygon(List.filled_by(50, n => (70 + 10 * n, 70 + n % 2 * 500))) }
+
 // Where you'd be after walking this share of the way round a loop. It's a model of the sampling, so
 // it shares no code with that.
 pub fn walk_round(corners: [Vector], share: F64) -> Vector {
