@@ -22,9 +22,15 @@ pub fn open_fine_cat() -> BrowserTab {
 }
 
 // The square at rest and at 2%, where it has 8 wheels.
-pub fn open_bench() -> BrowserTab {
+pub fn open_resting_square() -> BrowserTab {
   tab = open_tab("/")
-  for label in ["Rest", "Square", "Tinker"] { tab.click(label) }
+  for label in ["Rest", "Square"] { tab.click(label) }
+  tab
+}
+
+pub fn open_bench() -> BrowserTab {
+  tab = open_resting_square()
+  tab.click("Tinker")
   tab
 }
 

@@ -1,19 +1,14 @@
-import test_tabs { BrowserTab, css, open_tab, wait }
-import ../reading { axle, is_on_diagonal, path, position, rope_end, slide_to, tap_wall }
+import test_tabs { BrowserTab, css, wait }
+import ../reading {
+  axle, is_on_diagonal, open_resting_square, path, position, rope_end, slide_to, tap_wall,
+}
 import ../rules/vector { Vector }
 
 with test_tabs
 
-const middle = Vector(320.0, 320.0)
-
-// It has 8 wheels. All of its arms point at the top left corner, so it only moves down the
+// All of the resting square's arms point at the top left corner, so it only moves down the
 // diagonal.
-fn open_resting_square() -> BrowserTab {
-  tab = open_tab("/")
-  tab.click("Rest")
-  tab.click("Square")
-  tab
-}
+const middle = Vector(320.0, 320.0)
 
 fn toggle_and_wait(tab: BrowserTab, nth: Int, time: Duration = 500ms) {
   tab.click(css("#wheel-{nth - 1}"))

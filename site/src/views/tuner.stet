@@ -1,4 +1,4 @@
-// The tolerance slider, and what it comes to in wheels.
+// The controls for the tolerance, and what it comes to in wheels.
 import ../rules/tolerance { percent, stops }
 import ../state/studio
 import ../state/tinkering
@@ -26,7 +26,9 @@ pub view Tuner() {
   <section class="tuner">
     <h2>"Choose how close is close enough"</h2>
     <div class="reading">
+      <Stepper label="Fewer" next={studio.rig.tolerance_for_fewer()}/>
       <output class="count">{@count.with_noun("wheel", "wheels")}</output>
+      <Stepper label="More" next={studio.rig.tolerance_for_more()}/>
       <span class="limit">"Tolerance " <b>{percent(@limit)}</b></span>
     </div>
     <div class="slider">
@@ -46,6 +48,11 @@ pub view Tuner() {
     <Chart/>
     <p class="verdict muted">{verdict(studio.rig.fit.strays, @count, @limit)}</p>
   </section>
+}
+
+// It keeps the focus as it turns off, which a disabled button wouldn't.
+view Stepper(label: Str, next: tolerance.Stray?) {
+  <button class="small" aria-disabled={next is none} on.click={move_to(next)}>{label}</button>
 }
 
 fn move_to(next: tolerance.Stray?) {

@@ -1,6 +1,11 @@
-import test_tabs { css, open_tab }
-import ../reading { reading, thumb }
-import ../rules/shapes { with_checksum }
+import test_tabs { BrowserTab, css, open_blank_tab, open_tab, wait }
+import ../reading {
+  attribute, is_circle, is_on_diagonal, jammed, numbers, open_bench, open_resting_square, path,
+  position, reading, slide_to, thumb, tinker,
+}
+import ../rules/link
+import ../rules/shapes { bow_tie, with_checksum, zigzag }
+import ../rules/vector { Vector }
 
 with test_tabs
 
@@ -33,5 +38,168 @@ test "an arrow key goes to the next stop that way, if there is one, and Home and
     tab.visit(square_at(from))
     tab.press_in("Tolerance", key)
     expect tab.texts(css(".limit b")) == [percent(to)] and tab.address() == square_at(to)
+  }
+}
+
+// Returns the count and the tolerance after each click.
+fn readings_after(tab: BrowserTab, labels: [Str]) -> List<Text> {
+  var found = List<Text>()
+  for label in labels {
+    tab.click(label)
+    found.push(reading(tab))
+  }
+
+  found
+}
+
+fn is_brush_at(tab: BrowserTab, at: F64) -> Bool {
+  wait(500ms)
+  is_on_diagonal(position(tab, ".brush"), at)
+}
+
+test "More adds a wheel at a time, and Fewer gives back the line, all at the plain address" {
+  tab = open_resting_square()
+  line = path(tab, ".picture")
+  always(
+    () => tab.address() == "/#square",
+    () => {
+      expect readings_after(tab, ["More"]) == ["9 wheels at 1.59%"] and is_brush_at(tab, 124.5)
+      expect readings_after(tab, ["More", "Fewer", "Fewer"])
+        == ["10 wheels at 1.43%", "9 wheels at 1.59%", "8 wheels at 1.79%"]
+    },
+  )
+
+  expect path(tab, ".picture") == line
+  dashed_line = numbers(attribute(tab, ".threshold", "d"))[1]
+  expect dashed_line == numbers(attribute(tab, ".chosen", "y"))[0]
+  tab.back()
+  expect tab.address() == "/"
+}
+
+test "Fewer goes down to one wheel, and is then off" {
+  tab = open_resting_square()
+  for shown in ["2.04%", "2.38%", "2.86%", "3.57%", "4.74%", "7.03%", "13.4%"] {
+    expect not tab.is_disabled("Fewer")
+    tab.press_in("Fewer", "enter")
+    expect tab.texts(css(".limit b")) == [shown]
+  }
+
+  expect is_circle(path(tab, ".picture"), Vector(320.0, 320.0), 229.3)
+  expect tab.is_disabled("Fewer") and tab.is_focused("Fewer")
+  tab.press("enter")
+  expect reading(tab) == "1 wheel at 13.4%"
+  tab.press("tab")
+  tab.press("space")
+  expect reading(tab) == "2 wheels at 7.03%"
+}
+
+test "after More, the slider's arrows go to the stops on either side" {
+  tab = open_resting_square()
+  expect readings_after(tab, ["More"]) == ["9 wheels at 1.59%"] and thumb(tab) == 160
+  (key, shown): (Text, Text) = each(("left", "9 wheels at 1.6%"), ("right", "11 wheels at 1.4%"))
+  tab.press_in("Tolerance", key)
+  expect reading(tab) == shown
+}
+
+test "a wheel that Fewer takes off comes back free, and the other jams stay" {
+  tab = open_resting_square()
+  for index in [1, 7] { tab.click(css("#wheel-{index}")) }
+  expect readings_after(tab, ["Fewer"]) == ["7 wheels at 2.04%"]
+  expect jammed(tab) == ["2"] and is_brush_at(tab, 143.8)
+  expect readings_after(tab, ["More"]) == ["8 wheels at 1.79%"]
+  expect jammed(tab) == ["2"] and is_brush_at(tab, 143.1)
+}
+
+test "a wheel that Fewer takes off keeps its changes, and the pick falls to the last wheel" {
+  tab = open_bench()
+  tinker(tab, 8, "Size", 50)
+  line = path(tab, ".picture")
+  tab.click("Fewer")
+  expect tab.value("Wheel") == "7" and tab.is_visible("1 wheel is changed, and is off the wall.")
+  tab.click("More")
+  expect tab.value("Wheel") == "7" and path(tab, ".picture") == line
+}
+
+test "a tinkered link holds the tolerance that More set, and More adds no step to Back" {
+  tab = open_bench()
+  tinker(tab, 2, "Size", 100)
+  expect readings_after(tab, ["More", "More"])[1] == "10 wheels at 1.43%" and is_brush_at(tab, 71.3)
+  expect tab.has_text(css(".verdict"), "by 1.43% as built, and 19.14% as tinkered.")
+
+  line = path(tab, ".picture")
+  tab.reload()
+  for opened in [tab, open_tab(tab.address(), browser: "friend")] {
+    expect reading(opened) == "10 wheels at 1.43%" and path(opened, ".picture") == line
+  }
+
+  tab.back()
+  expect tab.texts(css(".gallery [aria-pressed=true]")) == ["Cat"]
+}
+
+test "another doodle keeps a tolerance that's between the stops" {
+  expect readings_after(open_resting_square(), ["More", "More", "Star"])[2] == "9 wheels at 1.43%"
+}
+
+test "Fewer goes past the Rough end, and another doodle comes back to it" {
+  tab = open_resting_square()
+  tab.click("Cat")
+  slide_to(tab, 4000)
+  expect reading(tab) == "2 wheels at 40%"
+  expect readings_after(tab, ["Fewer"]) == ["1 wheel at 47.13%"] and thumb(tab) == 4000
+  expect readings_after(tab, ["More", "Fewer", "Star"])
+    == ["2 wheels at 35.89%", "1 wheel at 47.13%", "1 wheel at 40%"]
+}
+
+test "More goes past the Fine end, and another doodle comes back to it" {
+  tab = open_resting_square()
+  slide_to(tab, 30)
+  expect reading(tab) == "44 wheels at 0.3%"
+  expect readings_after(tab, ["More"]) == ["45 wheels at 0.29%"] and thumb(tab) == 30
+  expect readings_after(tab, ["Star"]) == ["49 wheels at 0.3%"]
+}
+
+test "the buttons pass over the cat's 17 wheels, which stray more than 16" {
+  tab = open_tab("/")
+  slide_to(tab, 450)
+  line = path(tab, ".picture")
+  expect readings_after(tab, ["More", "Fewer"]) == ["18 wheels at 4.17%", "16 wheels at 4.31%"]
+  expect path(tab, ".picture") == line
+}
+
+test "a button with nowhere to go is off, and does nothing" {
+  (address, label, shown): (Text, Text, Text) = each(
+    ("/#{link.encode(zigzag())}", "More", "511 wheels at 2%"),
+    (square_at(9), "More", "90 wheels at 0.09%"),
+    ("/#{with_checksum("5039.2-100---.{link.encode(bow_tie())}")}", "Fewer", "2 wheels at 50.39%"),
+  )
+  tab = open_tab(address)
+  expect tab.is_disabled(label)
+  tab.press_in(label, "enter")
+  expect reading(tab) == shown and tab.address() == address
+  expect attribute(tab, ".paint", "stroke-dasharray") != "none"
+}
+
+test "a press shows the whole line on a first lap, and the donkey keeps its place" {
+  tab = open_tab("/#square")
+  wait(300ms)
+  tab.click("Rest")
+  donkey = attribute(tab, ".well-wheel", "transform")
+  tab.click(each("Fewer", "More"))
+  expect attribute(tab, ".paint", "stroke-dasharray") == "none"
+  expect attribute(tab, ".well-wheel", "transform") == donkey
+}
+
+// The row was 33.4 high before it had buttons.
+test "the buttons make the count's row no taller, and hold still as the figures change" {
+  tab = open_blank_tab()
+  tab.add_touch_screen()
+  tab.resize(each(1280, 320), 800)
+  tab.visit(square_at(4713))
+  places = tab.bounding_boxes(css(".reading button")).map(box => box.x)
+  for limit in [4713, 1] {
+    tab.visit(square_at(limit))
+    expect tab.bounding_boxes(css(".reading button")).map(box => box.x) == places
+    expect tab.bounding_box(css(".reading")).height <= 33.4
+    expect not tab.overflows_horizontally(css("html, .count, .limit"))
   }
 }
