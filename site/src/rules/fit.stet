@@ -80,7 +80,7 @@ pub fn Fit.new(drawn: Doodle) -> Fit {
 
 // Whether it takes a wheel to meet this tolerance. Asking a Fit would be far slower.
 pub fn mounts_a_wheel(drawn: Doodle, limit: Stray) -> Bool {
-  claim result == (limit < Fit(drawn).strays[0])
+  claim if Fit.new(drawn) returns fitted { result == (limit < fitted.strays[0]) }
 
   if limit <= tolerance.loosest { return true }
   target = Target.of(drawn)

@@ -94,7 +94,8 @@ pub fn opening_restores(drawn: Doodle, rig: Machine, slider: Stray) -> ProofOnly
   freed.free_all()
   opened = Shared.of(drawn, rig).machine(slider)
   (earlier, later) = (freed.picture(), opened.picture())
-  proof_only(identical(opened, freed) and identical(later, earlier))
+  is_taken = fit.mounts_a_wheel(drawn, rig.tolerance)
+  proof_only(is_taken and identical(opened, freed) and identical(later, earlier))
 }
 
 pub fn Shared.encode(self) -> Text {

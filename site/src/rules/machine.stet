@@ -331,6 +331,9 @@ pub fn fewer_undoes_more(before: Machine) -> ProofOnly<Bool> {
   var after = copy before
   after.set_tolerance(before.tolerance_for_more() else return proof_only(true))
   after.set_tolerance(after.tolerance_for_fewer() else return proof_only(false))
+  prove after.count() == before.count()
+  prove identical(after.jams, before.jams)
+  prove identical(after.wheels(), before.wheels())
   (earlier, later) = (before.picture(), after.picture())
   proof_only(
     identical(after.jams, before.jams)

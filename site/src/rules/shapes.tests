@@ -30,7 +30,9 @@ pub fn square() -> Doodle { polygon([(100, 120), (500, 120), (500, 520), (100, 5
 pub fn bow_tie() -> Doodle { polygon([(100, 100), (500, 500), (500, 100), (100, 500)]) }
 
 // No number of wheels brings it within 3.3%.
-pub fn zigzag() -> Doodle { polygon(List.filled_by(50, n => (70 + 10 * n, 70 + n % 2 * 500))) }
+pub fn zigzag() -> Doodle {
+  polygon(List.filled_by(50, n => (70 + 10 * n, 70 + n % 2 * 500)))
+}
 
 // Where you'd be after walking this share of the way round a loop. It's a model of the sampling, so
 // it shares no code with that.
