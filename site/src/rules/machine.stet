@@ -274,7 +274,7 @@ pub fn Machine.set_changes(edit self, take next: Changes) {
 }
 
 // Nothing alters the fit. So whatever came between, once every wheel is free, and the changes and
-// the slider are back where they were, the machine and its picture are too.
+// the tolerance are back where they were, the machine and its picture are too.
 pub proof fn free_machines_agree(before: Machine, after: Machine) {
   require identical(after.fit, before.fit) and after.tolerance == before.tolerance
   require before.is_free() and after.is_free() and after.changes == before.changes
