@@ -40,3 +40,49 @@ All of it was on the built site in Chromium, with the browser's own mouse, key a
 - Damaged, nested and out-of-range links, and tolerances at and past the roughest that mounts a wheel.
 - Odd entries at the bench, the same refusal twice, and an unfinished entry followed by Fewer.
 - Jamming and freeing at a trot and in close-up, Escape, a line off the wall, a second finger, and two tabs drawing at once.
+
+## 2027-01-08, a second review, at fbc109e
+
+The code is as it was for the review above, so I looked elsewhere. I found three bugs. The first can lose a setting, and the other two are small. Nothing contradicted a claim.
+
+### Bugs, worst first
+
+**1. Typing a wheel's number and going straight to a slider changes the wrong wheel.**
+
+- **Input:** Choose Square at Rest, open the bench, and set wheel 1's Size to 200. Type 5 in the Wheel field, with no Enter. Click the Size slider's track, a third of the way along.
+- **Right answer:** Wheel 5 has size 94, and wheel 1 still has 200, as happens if Enter is pressed first. README.md says that a typed number counts "at Enter, or as you leave its field", and the bench reads "Wheel 5 of 8".
+- **What it did:** Wheel 1 went to 94, on the wall and in the address. The bench then showed wheel 5, unchanged at 2.8. The 200 is gone with no warning, and tinkering adds no step to Back.
+- **Also:** A drag from that spot changes both wheels, and left wheel 1 at 94 and wheel 5 at 50. By touch, the whole drag goes to wheel 1, while the bench reads "Wheel 5 of 8" throughout. The Turns and Start sliders change the wrong wheel too. It happened every time, even after a second's pause. The direction buttons, Tab, and a mouse drag that starts on the thumb all go to the right wheel.
+
+**2. A straight line's jam is said to have made hundreds of bulges.**
+
+- **Input:** Open `#4457a328.AGQAlgISAaQ`, a line from (100, 150) to (530, 420), at 2%. Jam wheels 5 and 6.
+- **Right answer:** 2 bulges. The dots lie along the blue line, and pass it only at its two tips, which is all the gold that shows.
+- **What it did:** It said "Together, they pushed out the 222 bulges in gold." The same line one point to the right gives 224, and a straight drag with the mouse gave 227. Wheels 3 and 4 give 177. On a level line, wheels 5 and 6 give 24.
+
+**3. By touch, a tap on the wall doesn't jam the wheel whose size you've just typed.**
+
+- **Input:** On a touch screen, choose Square at Rest, and open the bench. Type 200 for wheel 1's Size, with no Enter. Tap inside wheel 1 on the wall, at (380, 380).
+- **Right answer:** Wheel 1 has size 200, and is jammed. A mouse gives that, and so does a tap on its button in the row below.
+- **What it did:** The size was taken, and no wheel was jammed. With Enter first, the same tap jams it.
+
+### For the owner to decide
+
+README.md names none of these.
+
+- **A small phone on its side gets stuck at the wall.** At 640 by 360, the wall is 608 high and fills the screen, but for 16 at each side. Only a swipe on those edges scrolls on to the controls. Any other draws a line, which replaces the doodle and joins the gallery. It's the same at 568 by 320. At 844 by 390 there's room to scroll, but the whole wall never shows.
+- **A typed number can be dropped without a word.** Type 100 for the square's Size and press the up arrow, and it becomes 230, not 101. By touch, type 200 and draw a new doodle, and Back finds the square unchanged, where with a mouse it has the 200.
+- **In forced colors, the picked wheel's button loses its number and its turns,** at least in the light scheme.
+- **The address's lag, which is the first review's bug 1, can also lose a step of Back.** After a long drag, I chose Fish within 0.1 s, and went Back 0.1 s later. That skipped the tinkered square, though Forward still had it. With pauses of 0.2 s it was right, so few hands would meet this.
+
+### What I tried
+
+All of it was on the built site in Chromium, with the browser's own mouse, key and touch events. Touch and screen sizes were emulated, so there was no on-screen keyboard.
+
+- An unfinished entry, followed by each of the bench's sliders, its buttons, the wall, the row of wheels or the tolerance, by mouse and by touch.
+- 169 single jams, which is every wheel at 2% of the six presets and two tinkered doodles. The gold matched the browser's own test of what's outside the blue line, and the report's count matched the gold.
+- 218 random taps on the wall, as jams built up, with a close-up, a tinkered star and a phone among them. Each meant the wheel that README.md says it should.
+- A resize, a scroll, a right click and Back in the middle of a line, drawing with a pen, and Escape before anything has the focus.
+- The page in a subfolder, with a query, and with badly escaped fragments, and Copy link from each.
+- Leaving for another page and coming back, while a second tab draws or forgets. Storage blocked altogether.
+- Dark mode, and 100 rounds of choosing, jamming and More at a trot, over which memory leveled off.
