@@ -1,5 +1,5 @@
 import test_tabs { BrowserTab, css, open_blank_tab }
-import ../reading { axle, enter, jammed, open_bench, position, slide_to, tap_wall, tinker }
+import ../reading { axle, enter, jammed, open_bench, position, radius, slide_to, tap_wall, tinker }
 import ../rules/vector { Vector }
 
 with test_tabs
@@ -167,4 +167,86 @@ test "a click from the wheel's number into a field picks the wheel, and lands in
   tab.type("Wheel", "2")
   tab.click("Size")
   expect tab.is_focused("Size") and tab.value("Size") == "25.5"
+}
+
+// The point that's this share of the way along a control.
+fn along(tab: BrowserTab, target: Str, share: F64) -> (F64, F64) {
+  box = tab.bounding_box(target)
+  (box.width * share, box.height / 2.0)
+}
+
+fn press_at(tab: BrowserTab, target: Str, point: (F64, F64), by_touch: Bool) {
+  if by_touch {
+    tab.finger_down(target, point.0, point.1)
+  } else {
+    tab.point_at(target, point.0, point.1)
+    tab.pointer_down()
+  }
+}
+
+fn drag_to(tab: BrowserTab, target: Str, point: (F64, F64), by_touch: Bool) {
+  if by_touch {
+    tab.finger_move(target, point.0, point.1)
+  } else {
+    tab.point_at(target, point.0, point.1)
+  }
+}
+
+fn let_go(tab: BrowserTab, by_touch: Bool) {
+  if by_touch { tab.finger_up() } else { tab.pointer_up() }
+}
+
+fn dials(tab: BrowserTab) -> List<F64> {
+  Dial.all.map(dial => tab.value(dial.label).to_float() else panic("a dial shows a number"))
+}
+
+test "a click on a slider changes the wheel whose number has just been typed" {
+  tab = open_bench()
+  enter(tab, "Size", "200")
+  tab.type("Wheel", "5")
+  (dial, about, within) =
+    each((Dial.size, 95.0, 5.0), (Dial.turns, 10.5, 0.5), (Dial.start, 113.0, 7.0))
+  slider = "{dial.label} slider"
+  press_at(tab, slider, along(tab, slider, 1.0 / 3.0), false)
+  tab.pointer_up()
+  expect_pick(tab, 5)
+
+  var fifth: List<F64> = [2.8, 9.0, 225.0]
+  fifth[Int(dial)] = dials(tab)[Int(dial)]
+  expect dials(tab) == fifth and fifth[Int(dial)].is_near(about, within)
+
+  tab.reload()
+  tab.click("Tinker")
+  expect dials(tab) == [200.0, 1.0, 225.0]
+  enter(tab, "Wheel", "5")
+  expect dials(tab) == fifth
+}
+
+test "all of a drag goes to the wheel whose number has just been typed" {
+  tab = open_bench()
+  enter(tab, "Size", "200")
+  tab.type("Wheel", "5")
+  (slider, by_touch) = ("Size slider", each(false, true))
+  always(
+    () => radius(tab, 1) == 200.0,
+    () => {
+      press_at(tab, slider, along(tab, slider, 1.0 / 3.0), by_touch)
+      drag_to(tab, slider, along(tab, slider, 1.0 / 6.0), by_touch)
+      let_go(tab, by_touch)
+    },
+  )
+
+  expect_pick(tab, 5)
+  expect 35.0 <= radius(tab, 5) <= 55.0 and dials(tab) == [radius(tab, 5), 9.0, 225.0]
+}
+
+test "if the typed number is refused, the pick stays, and a slider changes the picked wheel" {
+  tab = open_bench()
+  tab.click("Next")
+  tab.type("Wheel", "9")
+  (slider, by_touch) = ("Size slider", each(false, true))
+  press_at(tab, slider, along(tab, slider, 1.0 / 3.0), by_touch)
+  expect_pick(tab, 2)
+  let_go(tab, by_touch)
+  expect radius(tab, 2).is_near(95.0, 5.0) and tab.count(css(".changed")) == 1
 }
