@@ -1,6 +1,7 @@
-import test_tabs { css }
+import test_tabs { css, wait }
 import ../reading {
-  doodle_path, draw, open_square, path, square_path, trace_out, triangle, triangle_path,
+  doodle_path, draw, jammed, open_bench, open_square, path, radius, square_path, trace_out,
+  triangle, triangle_path,
 }
 
 with test_tabs
@@ -72,4 +73,15 @@ test "an interrupted touch changes nothing, and a second finger is ignored" {
   tab.finger_move(wall, 400.0, 100.0)
   tab.finger_up()
   expect path(tab, ".doodle").all(corner => corner.y == 100.0)
+}
+
+test "a finger's tap jams the wheel whose size has just been typed, and a second frees it" {
+  tab = open_bench()
+  tab.type("Size", "200")
+  for expected in ["1", ""] {
+    tab.finger_down(css(".wall"), 380.0, 380.0)
+    tab.finger_up()
+    wait(500ms)
+    expect jammed(tab).join(" ") == expected and radius(tab, 1) == 200.0
+  }
 }
