@@ -85,3 +85,14 @@ test "a finger's tap jams the wheel whose size has just been typed, and a second
     expect jammed(tab).join(" ") == expected and radius(tab, 1) == 200.0
   }
 }
+
+test "a number that's typed before a finger draws is still there after Back" {
+  tab = open_bench()
+  tab.type("Size", "200")
+  tab.finger_down(css(".wall"), 100.0, 100.0)
+  tab.finger_move(css(".wall"), 400.0, 400.0)
+  tab.finger_up()
+  expect doodle_path(tab) != square_path
+  tab.back()
+  expect doodle_path(tab) == square_path and radius(tab, 1) == 200.0
+}

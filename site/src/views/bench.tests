@@ -1,4 +1,5 @@
-import test_tabs { BrowserTab, css, open_blank_tab }
+import random
+import test_tabs { BrowserTab, css, open_blank_tab, wait }
 import ../reading { axle, enter, jammed, open_bench, position, radius, slide_to, tap_wall, tinker }
 import ../rules/vector { Vector }
 
@@ -249,4 +250,51 @@ test "if the typed number is refused, the pick stays, and a slider changes the p
   expect_pick(tab, 2)
   let_go(tab, by_touch)
   expect radius(tab, 2).is_near(95.0, 5.0) and tab.count(css(".changed")) == 1
+}
+
+// A button is pressed near its top, so that the press misses if the page shifts under it.
+fn use_control(tab: BrowserTab, target: Str, by_touch: Bool) {
+  if target == css(".wall") {
+    press_at(tab, target, (380.0, 380.0), by_touch)
+  } else if target.ends_with("slider") or target == "Tolerance" {
+    press_at(tab, target, along(tab, target, 0.3), by_touch)
+    drag_to(tab, target, along(tab, target, 0.7), by_touch)
+  } else {
+    press_at(tab, target, (along(tab, target, 0.5).0, 3.0), by_touch)
+  }
+
+  let_go(tab, by_touch)
+  wait(600ms)
+}
+
+// It's as narrow as a phone, where an entry can scroll the rack and move the gallery down.
+fn open_narrow_bench(browser: Str) -> BrowserTab {
+  tab = open_blank_tab(browser: browser)
+  tab.resize(360, 1600)
+  tab.set_reduced_motion(true)
+  tab.visit("/#square")
+  tab.click("Tinker")
+  tab
+}
+
+test "whatever is clicked or touched after a number is typed, it's as if Enter had come first" {
+  set_time_limit(240s)
+  (by_touch, types_wheel) = (each(false, true), each(false, true))
+  (hasty, careful) = (open_narrow_bench("hasty"), open_narrow_bench("careful"))
+  controls: List<Text> = [
+    "Star", "Square", css("#wheel-2"), css(".wall"), "Size slider", "Turns slider", "Start slider",
+    "Counterclockwise", "Put back", "Tolerance", "Previous", "Turns", "More", "Put all back",
+  ]
+
+  var dice = random.new(1)
+  for control in controls {
+    field = if types_wheel { "Wheel" } else { ["Size", "Start"][dice.below(2)] }
+
+    // Some of these are out of range.
+    typed = if types_wheel { 5 + dice.below(5) } else { dice.below(400) }
+    hasty.type(field, "{typed}")
+    enter(careful, field, "{typed}")
+    for tab in [hasty, careful] { use_control(tab, control, by_touch) }
+    expect hasty.screen() == careful.screen()
+  }
 }
