@@ -1,4 +1,5 @@
 // The controls for picking a wheel and changing it.
+import browser
 import icons { Icon }
 import ../rules/change { Dial }
 import ../state/studio
@@ -177,6 +178,12 @@ view Entry(label: Str, shown: Text, on.enter: Int?, on.up, on.down) {
     @text = shown
   }
 
+  task count_before_next_press {
+    run while @text != shown
+
+    leave_field_at_press()
+  }
+
   fn finish() {
     on.enter(@text.trim().to_int())
     @text = shown
@@ -192,4 +199,25 @@ view Entry(label: Str, shown: Text, on.enter: Int?, on.up, on.down) {
     on.keydown.up.prevent={on.up()}
     on.keydown.down.prevent={on.down()}
   />
+}
+
+// Left to itself, the browser lets a slider or a finger act before the field is left. These
+// listeners come before any control's own, and last as long as the task that adds them.
+fn leave_field_at_press() {
+  document.on_pointerdown(
+    press => if pressed(press, "button, .entry") is none { document.active_element?.blur() },
+    capture: true,
+  )
+
+  // A button takes the focus only at its click, since the entry may scroll the rack or move the
+  // gallery, and so take the button from under the press.
+  document.on_mousedown(press => if pressed(press, "button") is not none {
+    press.prevent_default()
+  })
+
+  document.on_click(click => pressed(click, "button")?.focus(prevent_scroll: true), capture: true)
+}
+
+fn pressed(event: Event, selector: Str) -> browser.Element? {
+  event.target?.as<browser.Element>()?.closest(selector)
 }
