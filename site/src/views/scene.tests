@@ -1,5 +1,8 @@
-import test_tabs { css, open_tab, wait }
-import ../reading { attribute, degrees, numbers, open_square, position, rope_end }
+import test_tabs { BrowserTab, css, open_blank_tab, open_tab, wait }
+import ../reading {
+  attribute, degrees, numbers, open_square, own_paths, path, position, rope_end, triangle,
+}
+import ../rules/shapes { distance_to_line, points }
 import ../rules/vector { Vector }
 
 with test_tabs
@@ -9,6 +12,45 @@ test "on a phone, the wall fills the width and nothing spills out" {
   tab.resize(360, 740)
   expect tab.bounding_box(css(".wall")).width > 300.0
   expect not tab.overflows_horizontally(css("html"))
+}
+
+fn open_phone(width: Int, height: Int) -> BrowserTab {
+  tab = open_blank_tab()
+  tab.add_touch_screen()
+  tab.set_reduced_motion(true)
+  tab.resize(width, height)
+  tab.visit("/")
+  tab
+}
+
+test "on a phone on its side, the whole wall shows, a swipe beside it scrolls, and one on it draws" {
+  set_time_limit(120s)
+  (width, height) = each((568, 320), (640, 360), (844, 390))
+  (tab, wall) = (open_phone(width, height), css(".wall"))
+  box = tab.bounding_box(wall)
+  expect box.height <= F64(height) and box.width <= F64(width) * 2.0 / 3.0
+  expect not tab.overflows_horizontally(css("html"))
+
+  tab.scroll_by(css("h1"), 0.0, box.y - (F64(height) - box.height) / 2.0)
+  top = tab.bounding_box(wall).y
+  expect 0.0 <= top and top + box.height <= F64(height)
+
+  // These are in the wall's coordinates, so the swipe is to the left of it.
+  tab.finger_down(css(".backdrop"), -200.0, 500.0)
+  tab.finger_move(css(".backdrop"), -200.0, 200.0)
+  tab.finger_up()
+  expect tab.bounding_box(wall).y < top - 50.0
+  expect tab.texts(css(".gallery [aria-pressed=true]")) == ["Cat"] and own_paths(tab).is_empty()
+
+  tab.scroll_by(css(".pegs"), 0.0, tab.bounding_box(wall).y - top)
+  corners = points(triangle)
+  tab.finger_down(wall, corners[0].x, corners[0].y)
+  for corner in corners[1..] { tab.finger_move(wall, corner.x, corner.y) }
+  tab.finger_up()
+  expect tab.texts(css(".gallery [aria-pressed=true]")) == ["Yours 1"]
+  drawn = path(tab, ".doodle")
+  expect corners.all(corner => drawn.has(corner))
+  expect drawn.all(point => distance_to_line(point, corners) < 1.0)
 }
 
 test "the donkey, the well wheel and a wheel of one turn keep in step" {
