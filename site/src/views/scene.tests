@@ -1,3 +1,4 @@
+import random
 import test_tabs { BrowserTab, css, open_blank_tab, open_tab, wait }
 import ../reading {
   attribute, degrees, numbers, open_square, own_paths, path, position, rope_end, triangle,
@@ -51,6 +52,37 @@ test "on a phone on its side, the whole wall shows, a swipe beside it scrolls, a
   drawn = path(tab, ".doodle")
   expect corners.all(corner => drawn.has(corner))
   expect drawn.all(point => distance_to_line(point, corners) < 1.0)
+}
+
+test "on any screen that's wider than it's high, the wall fits and leaves a third of the width" {
+  set_time_limit(120s)
+  tab = open_phone(390, 800)
+  tab.click("Tinker")
+
+  // The page is laid out anew past 640 and 960.
+  var dice = random.new(1)
+  widths = [568, 640, 641, 960, 961, 2560] + List.filled_by(10, _ => 568 + dice.below(900))
+  for width in widths {
+    for height in [320, 320 + dice.below(width - 320), width - 1] {
+      tab.resize(width, height)
+      wall = tab.bounding_box(css(".wall"))
+      expect wall.height <= F64(height) and wall.width <= F64(width) * 2.0 / 3.0
+      expect not tab.overflows_horizontally(css("html"))
+
+      // A wall that fitted by being tiny would be no use to draw on.
+      expect wall.height >= 280.0
+    }
+  }
+}
+
+test "an upright screen and a desktop's window keep their large wall" {
+  tab = open_tab("/")
+  for (width, height, size) in [
+    (320, 568, 292.3), (390, 800, 361.5), (600, 600, 568.9), (1280, 800, 491.3),
+  ] {
+    tab.resize(width, height)
+    expect tab.bounding_box(css(".wall")).width.is_near(size, 0.1)
+  }
 }
 
 test "the donkey, the well wheel and a wheel of one turn keep in step" {
