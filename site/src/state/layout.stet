@@ -22,7 +22,7 @@ const wide = Layout {
   countryside: Vector {},
 }
 
-// On a phone the well is beyond the wall, which leaves the wall next to its controls.
+// On an upright phone the well is beyond the wall, which leaves the wall next to its controls.
 const tall = Layout {
   left: -4.0,
   top: -384.0,
@@ -35,8 +35,10 @@ const tall = Layout {
 
 pub var current = for_window()
 
+// A phone on its side needs the yard beside the wall, where a swipe scrolls and doesn't draw.
 fn for_window() -> Layout {
-  if Window.matches_media("(max-width: 40rem)") { tall } else { wide }
+  is_on_its_side = Window.matches_media("(orientation: landscape) and (min-width: 568px)")
+  if Window.matches_media("(max-width: 40rem)") and not is_on_its_side { tall } else { wide }
 }
 
 task follow_window {
