@@ -1,7 +1,7 @@
 import test_tabs { BrowserTab, css, open_tab, wait }
 import ../reading {
-  attribute, axle, degrees, doodle_path, draw, is_circle, numbers, open_fine_cat, open_square, path,
-  position, slide_to, square_path, tap_wall, triangle,
+  attribute, axle, degrees, doodle_path, draw, is_circle, numbers, open_fine_cat,
+  open_resting_square, open_square, path, position, slide_to, square_path, tap_wall, triangle,
 }
 import ../rules/fit { Fit }
 import ../rules/link
@@ -250,6 +250,28 @@ test "a jam shows the wheel's bulges in gold, on the earlier picture" {
 
   tab.click(second)
   expect tab.count(css(".bulge, .earlier")) == 0
+}
+
+test "a straight line's jam has a bulge at each tip, and none along the blue line" {
+  tab = open_tab("/#4457a328.AGQAlgISAaQ")
+  tab.click("Rest")
+  expect tab.texts(css(".count")) == ["12 wheels"]
+  for first in [5, 3, 1] {
+    for nth in [first, first + 1] { tab.click(css("#wheel-{nth - 1}")) }
+    expect tab.texts(css(".report"))
+      == ["2 wheels are jammed. Together, they pushed out the 2 bulges in gold."]
+    expect tab.count(css(".bulge")) == 2
+    tab.click("Free them all")
+  }
+}
+
+test "a square's small wheels have their bulges counted, however thin" {
+  tab = open_resting_square()
+  for (nth, made) in [(2, 4), (3, 4), (4, 8), (8, 16)] {
+    tab.click(css("#wheel-{nth - 1}"))
+    expect tab.has_text(css(".report"), "it pushed out the {made} bulges in gold.")
+    tab.click("Free the wheel")
+  }
 }
 
 test "with every wheel jammed, the brush stands still and the whole outline is gold" {
