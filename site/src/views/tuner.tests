@@ -158,6 +158,25 @@ test "More goes past the Fine end, and another doodle comes back to it" {
   expect readings_after(tab, ["Star"]) == ["49 wheels at 0.3%"]
 }
 
+test "choosing the doodle that's on the wall comes back to the Rough end" {
+  tab = open_tab("/")
+  tab.click("Rest")
+  slide_to(tab, 4000)
+  expect readings_after(tab, ["Fewer", "Cat"]) == ["1 wheel at 47.13%", "2 wheels at 40%"]
+}
+
+test "choosing it comes back to the Fine end too, keeps the other jams, and adds no step to Back" {
+  tab = open_tab("/")
+  for label in ["Rest", "Star", "Square"] { tab.click(label) }
+  slide_to(tab, 30)
+  expect readings_after(tab, ["More"]) == ["45 wheels at 0.29%"]
+  for index in [1, 44] { tab.click(css("#wheel-{index}")) }
+  expect jammed(tab) == ["2", "45"]
+  expect readings_after(tab, ["Square"]) == ["44 wheels at 0.3%"] and jammed(tab) == ["2"]
+  tab.back()
+  expect tab.texts(css(".gallery [aria-pressed=true]")) == ["Star"]
+}
+
 test "the buttons pass over the cat's 17 wheels, which stray more than 16" {
   tab = open_tab("/")
   slide_to(tab, 450)
