@@ -234,6 +234,39 @@ test "the gallery keeps a tinkered link's plain doodle, and choosing or drawing 
   expect radius(tab, 2) == 100.0 and own_paths(tab) == [triangle_path]
 }
 
+// The triangle is on the wall at this tolerance, with wheel 1 jammed.
+fn open_triangle(limit: Int, is_changed: Bool, browser: Str = "tab") -> BrowserTab {
+  body = "{limit}.2-100---.{link.encode(polygon(triangle))}"
+  tab = open_tab("/#{with_checksum(body)}", browser: browser)
+  for label in ["Rest", "Tinker"] { tab.click(label) }
+  if not is_changed { tab.click("Put all back") }
+  tab.click(css("#wheel-0"))
+  tab
+}
+
+test "whichever doodle is chosen or drawn, the tolerance is kept, within the slider's ends" {
+  (limit, shown): (Int, Text) = each((4001, "40%"), (143, "1.43%"), (29, "0.3%"))
+  tab = open_triangle(limit, each(false, true))
+  choice = each("Star", "Yours 1", "drawn")
+  if choice == "drawn" { draw(tab, triangle) } else { tab.click(choice) }
+  expect tab.texts(css(".limit b")) == [shown]
+}
+
+test "choosing the unchanged doodle on the wall is just a slide to the end, or else nothing" {
+  (limit, end): (Int, Text?) =
+    each((4500, "home"), (4000, none), (143, none), (30, none), (20, "end"))
+  (tab, slid) = (open_triangle(limit, false), open_triangle(limit, false, browser: "slid"))
+  tab.click("Yours 1")
+  if end is some(key) { slid.press_in("Tolerance", key) }
+  expect tab.screen() == slid.screen() and jammed(tab) == ["1"]
+}
+
+test "choosing the doodle on the wall leaves its first lap alone, within the slider's ends" {
+  tab = open_square()
+  tab.click("Square")
+  expect tab.attribute(css(".paint"), "stroke-dasharray") != "none"
+}
+
 test "tinkering doesn't bring back a forgotten doodle" {
   tab = open_tab("/#{link.encode(polygon(triangle))}")
   for label in ["Rest", "Forget mine", "Forget", "Tinker"] { tab.click(label) }
