@@ -78,7 +78,7 @@ pub fn Shared.machine(self, slider: Stray) -> Machine {
     result.is_as_built() and result.tolerance == max(tightest, min(slider, loosest))
   }
 
-  var rig = Machine(Fit(@drawn), @tinkering?.tolerance else slider.clamp(tightest, loosest))
+  var rig = Machine(Fit(@drawn), @tinkering?.tolerance else tolerance.within_ends(slider))
   if @tinkering is some(tinkering) { rig.set_changes(tinkering.changes) }
   rig
 }

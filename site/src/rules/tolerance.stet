@@ -13,6 +13,8 @@ pub const stops: List<Stray> = [
 pub const loosest: Stray = stops[0]
 pub const tightest: Stray = stops[stops.size - 1]
 
+pub fn within_ends(limit: Stray) -> Stray { limit.clamp(tightest, loosest) }
+
 // The place among the stops of the one that's nearest to a tolerance, or the looser of two.
 pub fn nearest_stop(limit: Stray) -> Size {
   claim result < stops.size

@@ -6,6 +6,7 @@ import widgets/toasts
 import ../rules/doodle { Doodle }
 import ../rules/link { Shared }
 import ../rules/presets
+import ../rules/tolerance
 import ./shelf
 import ./studio
 
@@ -13,12 +14,17 @@ import ./studio
 pub var has_shown_own = false
 
 pub fn go_to(drawn: Doodle) {
-  // The doodle that's on the wall may have left the gallery, and been drawn again.
-  if drawn == studio.drawn and studio.rig.is_as_built() {
-    shelf.keep(drawn)
-  } else {
+  if drawn != studio.drawn or not studio.rig.is_as_built() {
     router.step("#{link.encode(drawn)}")
+    return
   }
+
+  // The doodle that's on the wall may have left the gallery, and been drawn again.
+  shelf.keep(drawn)
+
+  // It doesn't start over, but its tolerance comes within the slider's ends like any other's.
+  limit = tolerance.within_ends(studio.rig.tolerance)
+  if limit != studio.rig.tolerance { studio.set_tolerance(limit) }
 }
 
 // This adds no step to Back.
