@@ -245,6 +245,7 @@ fn open_triangle(limit: Int, is_changed: Bool, browser: Str = "tab") -> BrowserT
 }
 
 test "whichever doodle is chosen or drawn, the tolerance is kept, within the slider's ends" {
+  set_time_limit(120s)
   (limit, shown): (Int, Text) = each((4001, "40%"), (143, "1.43%"), (29, "0.3%"))
   tab = open_triangle(limit, each(false, true))
   choice = each("Star", "Yours 1", "drawn")

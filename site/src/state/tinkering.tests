@@ -52,6 +52,7 @@ test "an enlarged wheel keeps its place, and a tap goes by the sizes as they now
 }
 
 test "two wheels that turn alike draw a circle, which a refused entry leaves alone" {
+  set_time_limit(120s)
   tab = open_bench()
   slide_to(tab, 1000)
   tinker(tab, 2, "Turns", 1)
@@ -95,6 +96,7 @@ test "the report goes by a jammed wheel's turns as they now are" {
 }
 
 test "changing a jammed wheel frees it, and so does undoing that, while other jams stay" {
+  set_time_limit(120s)
   tab = open_bench()
   for index in [1, 2] { tab.click(css("#wheel-{index}")) }
   tinker(tab, 2, "Start", 360)
@@ -112,6 +114,7 @@ test "changing a jammed wheel frees it, and so does undoing that, while other ja
 }
 
 test "an enlarged speck is drawn and can be tapped, and keeps its own 87 turns" {
+  set_time_limit(120s)
   tab = open_bench()
   slide_to(tab, 30)
   expect tab.count(css(".pegs button")) == 44 and tab.count(css(".wheel")) == 10

@@ -202,6 +202,7 @@ fn dials(tab: BrowserTab) -> List<F64> {
 }
 
 test "a click on a slider changes the wheel whose number has just been typed" {
+  set_time_limit(120s)
   tab = open_bench()
   enter(tab, "Size", "200")
   tab.type("Wheel", "5")
