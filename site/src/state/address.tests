@@ -58,6 +58,13 @@ test "a friend who opens the link sees the same doodle" {
   expect doodle_path(open_tab("/#{fragment}", browser: "friend")) == triangle_path
 }
 
+test "Copy link says that it copied, and a preset's link ends with its name" {
+  tab = open_bench()
+  tab.click("Copy link")
+  expect tab.is_visible("Copied a link to this doodle.")
+  expect tab.copied()?.ends_with("#square") == true
+}
+
 test "a broken link says so, and shows the cat" {
   tab = open_tab("/#oops")
   expect tab.is_visible(unreadable)

@@ -6,6 +6,8 @@ import ../reading {
 
 with test_tabs
 
+const invitation = "Drag on the wall to draw your own"
+
 test "an open line is closed, and the wheels retrace it" {
   tab = open_square()
   trace_out(tab, triangle)
@@ -23,9 +25,20 @@ test "an open line is closed, and the wheels retrace it" {
 
 test "the wall invites a doodle until it has had one" {
   tab = open_square()
-  expect tab.is_visible("Drag on the wall to draw your own")
+  expect tab.is_visible(invitation)
   draw(tab, triangle)
-  expect not tab.is_visible("Drag on the wall to draw your own")
+  expect not tab.is_visible(invitation)
+}
+
+test "the invitation goes during a jam or a close-up, and is back afterward" {
+  tab = open_bench()
+  for control in [css("#wheel-1"), "Close-up"] {
+    expect tab.is_visible(invitation)
+    tab.click(control)
+    expect not tab.is_visible(invitation)
+    tab.click(control)
+    expect tab.is_visible(invitation)
+  }
 }
 
 test "a line that runs off the wall keeps to its edge" {

@@ -155,6 +155,15 @@ test "an unfinished entry doesn't pass to another wheel" {
   expect tab.value("Wheel") == "1" and tab.value("Start") == "225"
 }
 
+test "an arrow key drops a typed number, and steps from the value before" {
+  tab = open_bench()
+  expect tab.value("Size") == "229.3"
+  tab.type("Size", "100")
+  (key, size): (Text, F64) = each(("up", 230.0), ("down", 229.0))
+  tab.press(key)
+  expect tab.value("Size") == "{size}" and radius(tab, 1) == size
+}
+
 test "clicking about at random on the bench breaks nothing" {
   set_time_limit(120s)
   tab = open_bench()

@@ -1,7 +1,8 @@
 import test_tabs { BrowserTab, css, open_tab, wait }
 import ../reading {
-  attribute, axle, degrees, doodle_path, draw, is_circle, numbers, open_fine_cat,
-  open_resting_square, open_square, path, position, slide_to, square_path, tap_wall, triangle,
+  attribute, axle, degrees, doodle_path, draw, enter, is_circle, numbers, open_bench, open_fine_cat,
+  open_resting_square, open_square, path, position, slide_to, square_path, tap_wall, tinker,
+  triangle,
 }
 import ../rules/fit { Fit }
 import ../rules/link
@@ -22,6 +23,17 @@ test "the rack lists all of a long chain's wheels, in their order" {
   expected = Fit(Preset.cat.doodle()).wheels[..205]
     .map(it => if it.turns > 0 { "{it.turns} ↻" } else { "{-it.turns} ↺" })
   expect open_fine_cat().texts(css(".pegs .turns")) == expected
+}
+
+test "the rack's heading says that its order is as built, while a changed wheel is mounted" {
+  tab = open_bench()
+  plain = "The wheels, largest first, with their turns in each donkey lap"
+  expect tab.texts(css(".caption p")) == [plain]
+  tinker(tab, 3, "Size", 50)
+  expect tab.texts(css(".caption p"))
+    == ["The wheels, largest first as built, with their turns in each donkey lap"]
+  slide_to(tab, 1000)
+  expect tab.texts(css(".caption p")) == [plain]
 }
 
 test "a tap on the wall jams a wheel, and a second tap restores the picture" {
@@ -272,6 +284,30 @@ test "a square's small wheels have their bulges counted, however thin" {
     expect tab.has_text(css(".report"), "it pushed out the {made} bulges in gold.")
     tab.click("Free the wheel")
   }
+}
+
+test "a wheel that turns once more than the first makes one bulge" {
+  tab = open_bench()
+  slide_to(tab, 1000)
+  tinker(tab, 2, "Turns", 2)
+  tab.click("Clockwise")
+  tab.click(css("#wheel-1"))
+  expect tab.count(css(".bulge")) == 1
+  expect tab.texts(css(".report"))
+    == ["Wheel 2 is jammed. With 2 turns clockwise in each lap, it pushed out the bulge in gold."]
+}
+
+test "a wheel that always points back at the hub makes no bulge" {
+  tab = open_bench()
+  slide_to(tab, 1000)
+  tinker(tab, 2, "Turns", 1)
+  tab.click("Clockwise")
+  enter(tab, "Start", "45")
+  tab.click(css("#wheel-1"))
+  expect tab.count(css(".bulge")) == 0
+  expect tab.texts(css(".report")) == [
+    "Wheel 2 is jammed. With 1 turn clockwise in each lap, it made no bulge, and only pulled the line in to the dots.",
+  ]
 }
 
 test "with every wheel jammed, the brush stands still and the whole outline is gold" {

@@ -198,6 +198,17 @@ test "a button with nowhere to go is off, and does nothing" {
   expect attribute(tab, ".paint", "stroke-dasharray") != "none"
 }
 
+test "if all of the wheels miss the tolerance and one is changed, the miss is said to be as built" {
+  tab = open_tab("/#84972be9.ABQAFABQAmwAjAAUAMgCbAEEABQBQAJsAXwAFAG4AmwB9AAUAjACbAJsABQ")
+  for label in ["Rest", "Tinker"] { tab.click(label) }
+  slide_to(tab, 30)
+  tinker(tab, 1, "Size", 100)
+  expect tab.texts(css(".count, .verdict")) == [
+    "511 wheels",
+    "The brush strays by 0.73% as built, and 5.66% as tinkered. That misses the tolerance as built, but there are no more wheels to add.",
+  ]
+}
+
 test "a press shows the whole line on a first lap, and the donkey keeps its place" {
   tab = open_tab("/#square")
   wait(300ms)
