@@ -23,8 +23,7 @@ pub fn go_to(drawn: Doodle) {
   shelf.keep(drawn)
 
   // It doesn't start over, but its tolerance comes within the slider's ends like any other's.
-  limit = tolerance.within_ends(studio.rig.tolerance)
-  if limit != studio.rig.tolerance { studio.set_tolerance(limit) }
+  studio.set_tolerance(tolerance.within_ends(studio.rig.tolerance))
 }
 
 // This adds no step to Back.

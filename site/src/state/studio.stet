@@ -1,4 +1,7 @@
 // The doodle on the wall, and the machine that retraces it.
+//
+// To change the machine, call `set_tolerance`, `set_changes`, `toggle` or `free_all`. Each does the
+// whole job, including the glide and the address. To change the doodle, call `address.go_to`.
 import ../rules/bulges { Loss }
 import ../rules/change { Changes }
 import ../rules/fit { Fit }
@@ -6,6 +9,7 @@ import ../rules/link { Shared }
 import ../rules/machine { Machine }
 import ../rules/presets { Preset }
 import ../rules/tolerance { Stray }
+import ./address
 import ./glide
 import ./lens
 import ./walk
@@ -40,6 +44,7 @@ pub live pose = @rig.pose(walk.tick).moved_by(glide.lag)
 // What a link to the wall has to hold.
 pub fn to_share() -> Shared { Shared.of(@drawn, @rig) }
 
+// The address calls this once it holds something new.
 pub fn mount(opened: Shared) {
   @drawn = opened.drawn
   @rig = opened.machine(@rig.tolerance)
@@ -51,17 +56,33 @@ pub fn mount(opened: Shared) {
 }
 
 pub fn set_tolerance(limit: Stray) {
-  hub = @rig.hub()
-  @rig.set_tolerance(limit)
+  if limit == @rig.tolerance { return }
+  change_machine(() => @rig.set_tolerance(limit))
   @picked = min(@picked, @rig.count() - 1)
-  glide.follow_hub(hub, @rig.hub())
   forget_missing_wheel()
-  walk.end_first_lap()
+
+  // The address holds the tolerance only while a wheel is changed.
+  if not @rig.is_as_built() { address.match_wall() }
 }
 
 pub fn set_changes(next: Changes) {
+  if next == @rig.changes { return }
+  change_machine(() => @rig.set_changes(next))
+  address.match_wall()
+}
+
+// The slider may have taken the wheel off while a finger was still on it.
+pub fn toggle(index: Size) {
+  if index >= @rig.count() { return }
+  change_machine(() => @rig.toggle(index, walk.tick))
+}
+
+pub fn free_all() { change_machine(() => @rig.free_all()) }
+
+// The machine glides to wherever the change puts its hub, and the whole picture shows at once.
+fn change_machine(make_change: fn()) {
   hub = @rig.hub()
-  @rig.set_changes(next)
+  make_change()
   glide.follow_hub(hub, @rig.hub())
   walk.end_first_lap()
 }
@@ -74,18 +95,3 @@ fn forget_missing_wheel() {
 pub fn point_out(index: Size?) { @pointed_out = index }
 
 pub fn pick(index: Size) { @picked = index }
-
-pub fn free_all() {
-  hub = @rig.hub()
-  @rig.free_all()
-  glide.follow_hub(hub, @rig.hub())
-}
-
-// The slider may have taken the wheel off while a finger was still on it.
-pub fn toggle(index: Size) {
-  if index >= @rig.count() { return }
-  hub = @rig.hub()
-  @rig.toggle(index, walk.tick)
-  glide.follow_hub(hub, @rig.hub())
-  walk.end_first_lap()
-}

@@ -1,7 +1,5 @@
 // The bench, where one wheel at a time is picked and changed.
-import ../rules/change { Change, Changes, Dial }
-import ../rules/tolerance { Stray }
-import ./address
+import ../rules/change { Change, Dial }
 import ./studio
 
 pub var is_open = false
@@ -25,22 +23,10 @@ pub fn set_clockwise(wanted: Bool) {
 }
 
 pub fn put_back() { change_picked(Change {}) }
-pub fn put_all_back() { set_changes(change.no_changes()) }
+pub fn put_all_back() { studio.set_changes(change.no_changes()) }
 
 fn change_picked(made: Change) {
   var next = studio.rig.changes
   next[studio.picked] = made
-  set_changes(next)
-}
-
-fn set_changes(next: Changes) {
-  if next == studio.rig.changes { return }
   studio.set_changes(next)
-  address.match_wall()
-}
-
-// The address holds the tolerance only while a wheel is changed.
-pub fn set_tolerance(limit: Stray) {
-  studio.set_tolerance(limit)
-  if not studio.rig.is_as_built() { address.match_wall() }
 }

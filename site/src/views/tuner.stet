@@ -1,7 +1,6 @@
 // The controls for the tolerance, and what it comes to in wheels.
 import ../rules/tolerance { percent, stops }
 import ../state/studio
-import ../state/tinkering
 import ./chart { Chart }
 
 pub view Tuner() {
@@ -40,7 +39,7 @@ pub view Tuner() {
         min="0"
         max={stops.size - 1}
         value={@stop}
-        on.input={tinkering.set_tolerance(stops[value])}
+        on.input={studio.set_tolerance(stops[value])}
         on.keydown={step_by_key(event)}
       />
       "Fine"
@@ -56,7 +55,7 @@ view Stepper(label: Str, next: tolerance.Stray?) {
 }
 
 fn move_to(next: tolerance.Stray?) {
-  if next is some(limit) and limit != studio.rig.tolerance { tinkering.set_tolerance(limit) }
+  if next is some(limit) { studio.set_tolerance(limit) }
 }
 
 fn verdict(strays: [tolerance.Stray], count: Size, limit: tolerance.Stray) -> Text {
