@@ -1,9 +1,11 @@
 import test_tabs { css, open_tab }
-import ./reading { draw, is_circle, open_fine_cat, open_square, path, slide_to }
 import ./rules/link
 import ./rules/presets { Preset }
 import ./rules/shapes { distance_to_line, worst_miss, zigzag }
 import ./rules/vector { Vector }
+import ./testing/opening { open_fine_cat, open_square_at }
+import ./testing/reading { is_circle, path }
+import ./testing/working { draw, slide_to }
 
 with test_tabs
 
@@ -16,7 +18,7 @@ test "the page opens on the cat, and shows whichever doodle is chosen" {
 }
 
 test "the slider adds and removes wheels, and the figures follow" {
-  tab = open_square()
+  tab = open_square_at(500)
   expect tab.texts(css(".count, .limit, .verdict")) == [
     "3 wheels",
     "Tolerance 5%",
@@ -30,7 +32,7 @@ test "the slider adds and removes wheels, and the figures follow" {
 }
 
 test "at the finest tolerance, the picture is within 0.3% of the square" {
-  tab = open_square()
+  tab = open_square_at(500)
   slide_to(tab, 30)
   for point in path(tab, ".picture") {
     expect max((point.x - 320.0).abs(), (point.y - 320.0).abs()).is_near(200.0, 1.2)
@@ -88,7 +90,7 @@ test "going from many wheels to few, with a late one jammed and pointed at, leav
 }
 
 test "a straight line is retraced there and back, and survives a jam" {
-  tab = open_square()
+  tab = open_square_at(500)
   draw(tab, [(100, 300), (500, 300)])
   expect path(tab, ".picture").all(point => point.y.is_near(300.0, 20.0))
   tab.click(css("#wheel-0"))

@@ -1,12 +1,14 @@
 import random
 import test_tabs { BrowserTab, css, open_tab }
-import ../reading {
-  doodle_path, draw, enter, is_on_diagonal, jammed, open_bench, open_square, own_paths, path,
-  position, radius, slide_to, square_path, tinker, triangle, triangle_path,
-}
 import ../rules/link
 import ../rules/presets { Preset }
 import ../rules/shapes { bare_link, polygon, shuttle_link, with_checksum }
+import ../testing/opening { open_bench, open_square_at }
+import ../testing/reading {
+  doodle_path, is_on_diagonal, jammed, own_paths, path, position, radius, square_path,
+  triangle_path,
+}
+import ../testing/working { draw, enter, slide_to, tinker, triangle }
 import ../views/svg
 
 with test_tabs
@@ -15,7 +17,7 @@ const unreadable = "The doodle in that link couldn’t be read."
 const too_long = "The doodle in that link is too long for the wheels to follow."
 
 test "a reload keeps the doodle, and Back brings back the one before" {
-  tab = open_square()
+  tab = open_square_at(500)
   draw(tab, triangle)
   tab.reload()
   expect doodle_path(tab) == triangle_path
@@ -24,7 +26,7 @@ test "a reload keeps the doodle, and Back brings back the one before" {
 }
 
 test "your own doodle waits in the gallery while you try a preset" {
-  tab = open_square()
+  tab = open_square_at(500)
   expect not tab.is_visible("Yours 1")
   draw(tab, triangle)
   tab.click("Star")
@@ -33,7 +35,7 @@ test "your own doodle waits in the gallery while you try a preset" {
 }
 
 test "both of two doodles are on offer after Back, a preset and a reload" {
-  tab = open_square()
+  tab = open_square_at(500)
   tab.click("Rest")
   draw(tab, triangle)
   draw(tab, [(100, 300), (500, 300)])
@@ -50,7 +52,7 @@ test "both of two doodles are on offer after Back, a preset and a reload" {
 }
 
 test "a friend who opens the link sees the same doodle" {
-  tab = open_square()
+  tab = open_square_at(500)
   draw(tab, triangle)
   tab.click("Copy link")
   copied = tab.copied() else panic("nothing was copied")
@@ -106,14 +108,14 @@ test "a refused link is called too long just when it's whole, and the wheels can
 }
 
 test "after a broken link, Copy link shares the doodle that's on the wall" {
-  tab = open_square()
+  tab = open_square_at(500)
   tab.visit("/#oops")
   tab.click("Copy link")
   expect doodle_path(tab) == square_path and tab.copied()?.ends_with("/#square") == true
 }
 
 test "after a broken link, a reload keeps the doodle that's on the wall" {
-  tab = open_square()
+  tab = open_square_at(500)
   tab.visit("/#oops")
   tab.reload()
   expect doodle_path(tab) == square_path
@@ -225,7 +227,7 @@ test "a tinkered link that's cut short leaves the wall, its jams and its address
 }
 
 test "a link whose tolerance would mount no wheel leaves the wall and the gallery as they were" {
-  tab = open_square()
+  tab = open_square_at(500)
   tab.visit("/#{with_checksum("9000.2-100---.{link.encode(polygon(triangle))}")}")
   expect tab.is_visible(unreadable) and tab.address() == "/#square"
   expect doodle_path(tab) == square_path and own_paths(tab).is_empty()
@@ -270,7 +272,7 @@ test "choosing the unchanged doodle on the wall is just a slide to the end, or e
 }
 
 test "choosing the doodle on the wall leaves its first lap alone, within the slider's ends" {
-  tab = open_square()
+  tab = open_square_at(500)
   tab.click("Square")
   expect tab.attribute(css(".paint"), "stroke-dasharray") != "none"
 }

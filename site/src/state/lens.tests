@@ -1,13 +1,13 @@
 import test_tabs { css, wait }
-import ../reading {
-  degrees, doodle_path, draw, open_fine_cat, open_square, position, triangle, triangle_path,
-}
 import ../rules/vector { Vector }
+import ../testing/opening { open_fine_cat, open_square_at }
+import ../testing/reading { degrees, doodle_path, position, triangle_path }
+import ../testing/working { draw, triangle }
 
 with test_tabs
 
 test "in a close-up, a tap jams the wheel that shows under it" {
-  tab = open_square()
+  tab = open_square_at(500)
   tab.click("Rest")
   tab.click("Close-up")
 
@@ -28,14 +28,14 @@ test "a close-up keeps a long chain's brush in the middle" {
 }
 
 test "a close-up is in slow motion" {
-  tab = open_square()
+  tab = open_square_at(500)
   tab.click("Close-up")
   wait(1s)
   expect degrees(tab, 1).is_near(225.0 + 30.0 / 5.0, 1.0)
 }
 
 test "drawing during a close-up uses the whole wall, and ends it" {
-  tab = open_square()
+  tab = open_square_at(500)
   tab.click("Close-up")
   draw(tab, triangle)
   expect doodle_path(tab) == triangle_path

@@ -1,6 +1,7 @@
 import test_tabs { BrowserTab, css, open_tab }
-import ../reading { doodle_path, draw, own_paths }
 import ../rules/shapes { polygon }
+import ../testing/reading { doodle_path, own_paths }
+import ../testing/working { draw }
 
 with test_tabs
 

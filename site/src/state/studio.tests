@@ -1,8 +1,8 @@
 import test_tabs { BrowserTab, css, wait }
-import ../reading {
-  axle, is_on_diagonal, open_resting_square, path, position, rope_end, slide_to, tap_wall,
-}
 import ../rules/vector { Vector }
+import ../testing/opening { open_square_at }
+import ../testing/reading { axle, is_on_diagonal, path, position, rope_end }
+import ../testing/working { slide_to, tap_wall }
 
 with test_tabs
 
@@ -16,7 +16,7 @@ fn toggle_and_wait(tab: BrowserTab, nth: Int, time: Duration = 500ms) {
 }
 
 test "a jam sets the machine back, and a tap where its cross now shows undoes that" {
-  tab = open_resting_square()
+  tab = open_square_at(200, is_resting: true)
   brush = position(tab, ".brush")
   expect tab.count(css(".pegs button")) == 8 and is_on_diagonal(brush, 125.0)
 
@@ -37,7 +37,7 @@ fn blue_and_gold(tab: BrowserTab) -> List<List<Vector>> {
 }
 
 test "the blue line and the gold are the same, whenever the wheel was jammed" {
-  (early, late) = (open_resting_square(), open_resting_square())
+  (early, late) = (open_square_at(200, is_resting: true), open_square_at(200, is_resting: true))
   toggle_and_wait(early, 2)
   late.click("Amble")
   wait(each(700ms, 2s))
@@ -47,7 +47,7 @@ test "the blue line and the gold are the same, whenever the wheel was jammed" {
 }
 
 test "the machine comes forward as the slider takes its jammed wheels off" {
-  tab = open_resting_square()
+  tab = open_square_at(200, is_resting: true)
   toggle_and_wait(tab, 2)
   toggle_and_wait(tab, 3)
   expect is_on_diagonal(axle(tab, 1), 344.5)
@@ -61,7 +61,7 @@ test "the machine comes forward as the slider takes its jammed wheels off" {
 }
 
 test "a close-up follows the brush of a machine that sits far back" {
-  tab = open_resting_square()
+  tab = open_square_at(200, is_resting: true)
   toggle_and_wait(tab, 1)
   expect is_on_diagonal(position(tab, ".wheel.jammed"), 482.1)
   expect is_on_diagonal(position(tab, ".brush"), 287.2)
@@ -72,7 +72,7 @@ test "a close-up follows the brush of a machine that sits far back" {
 type Change = jam | free | free_all | slide
 
 test "after any change in the jams, the machine glides as one piece for under half a second" {
-  tab = open_resting_square()
+  tab = open_square_at(200, is_resting: true)
   toggle_and_wait(tab, 2)
   start = axle(tab, 1)
   change = each(Change.all)
@@ -100,7 +100,7 @@ test "after any change in the jams, the machine glides as one piece for under ha
 }
 
 test "pointing and a tap find a cross in mid-glide, and the machine turns back from there" {
-  tab = open_resting_square()
+  tab = open_square_at(200, is_resting: true)
   toggle_and_wait(tab, 2)
   toggle_and_wait(tab, 1, time: 100ms)
   tab.set_frame_rate(4)
@@ -115,7 +115,7 @@ test "pointing and a tap find a cross in mid-glide, and the machine turns back f
 }
 
 test "a close-up follows the brush all through a glide" {
-  tab = open_resting_square()
+  tab = open_square_at(200, is_resting: true)
   tab.click("Close-up")
   tab.click(css("#wheel-0"))
   for _ in 0..5 {
@@ -125,7 +125,7 @@ test "a close-up follows the brush all through a glide" {
 }
 
 test "a new doodle's machine is in its place at once, even in mid-glide" {
-  tab = open_resting_square()
+  tab = open_square_at(200, is_resting: true)
   tab.click("Star")
   toggle_and_wait(tab, 1, time: each(100ms, 500ms))
   tab.click("Square")
@@ -133,7 +133,7 @@ test "a new doodle's machine is in its place at once, even in mid-glide" {
 }
 
 test "for someone who asks for less motion, the machine is in its place at once" {
-  tab = open_resting_square()
+  tab = open_square_at(200, is_resting: true)
   tab.set_reduced_motion(true)
   tab.click(css("#wheel-0"))
   expect is_on_diagonal(axle(tab, 1), 482.1)

@@ -1,9 +1,10 @@
 import test_tabs { BrowserTab, css, wait }
-import ../reading {
-  attribute, axle, enter, is_circle, is_on_diagonal, jammed, open_bench, path, position, radius,
-  slide_to, tap_wall, tinker,
-}
 import ../rules/vector { Vector }
+import ../testing/opening { open_bench }
+import ../testing/reading {
+  attribute, axle, is_circle, is_on_diagonal, jammed, path, position, radius,
+}
+import ../testing/working { enter, slide_to, tap_wall, tinker }
 
 with test_tabs
 

@@ -1,7 +1,9 @@
 import random
-import test_tabs { BrowserTab, css, open_blank_tab, wait }
-import ../reading { axle, enter, jammed, open_bench, position, radius, slide_to, tap_wall, tinker }
+import test_tabs { BrowserTab, css, wait }
 import ../rules/vector { Vector }
+import ../testing/opening { open_bench, open_on_screen }
+import ../testing/reading { axle, jammed, position, radius }
+import ../testing/working { enter, slide_to, tap_wall, tinker }
 
 with test_tabs
 
@@ -119,11 +121,8 @@ test "the bench counts the changed wheels, and Put all back reaches those off th
 }
 
 test "as the bench opens, it's on the screen with the whole wall and the rack" {
-  tab = open_blank_tab()
   (width, has_touch) = each((1280, false), (390, false), (390, true))
-  if has_touch { tab.add_touch_screen() }
-  tab.resize(width, 800)
-  tab.visit("/")
+  tab = open_on_screen(width, 800, has_touch: has_touch)
   tab.click("Tinker")
   for box in tab.bounding_boxes(css(".wall, .rack, .bench, .bench button, .bench input")) {
     expect box.x >= 0.0 and box.x + box.width <= F64(width)
@@ -277,20 +276,15 @@ fn use_control(tab: BrowserTab, target: Str, by_touch: Bool) {
   wait(600ms)
 }
 
-// It's as narrow as a phone, where an entry can scroll the rack and move the gallery down.
-fn open_narrow_bench(browser: Str) -> BrowserTab {
-  tab = open_blank_tab(browser: browser)
-  tab.resize(360, 1600)
-  tab.set_reduced_motion(true)
-  tab.visit("/#square")
-  tab.click("Tinker")
-  tab
-}
-
 test "whatever is clicked or touched after a number is typed, it's as if Enter had come first" {
   set_time_limit(240s)
   (by_touch, types_wheel) = (each(false, true), each(false, true))
-  (hasty, careful) = (open_narrow_bench("hasty"), open_narrow_bench("careful"))
+
+  // On a screen as narrow as a phone's, an entry can scroll the rack and move the gallery down.
+  hasty = open_on_screen(360, 1600, address: "/#square", has_less_motion: true, browser: "hasty")
+  careful = open_on_screen(360, 1600, address: "/#square", has_less_motion: true)
+  for tab in [hasty, careful] { tab.click("Tinker") }
+
   controls: List<Text> = [
     "Star", "Square", css("#wheel-2"), css(".wall"), "Size slider", "Turns slider", "Start slider",
     "Counterclockwise", "Put back", "Tolerance", "Previous", "Turns", "More", "Put all back",

@@ -1,8 +1,9 @@
 import test_tabs { css, open_tab }
-import ../reading { attribute, numbers, open_fine_cat, open_square, reading }
+import ../testing/opening { open_fine_cat, open_square_at }
+import ../testing/reading { attribute, count_and_tolerance, numbers }
 
 test "the chosen bar is the first that's under the tolerance" with test_tabs {
-  tab = open_square()
+  tab = open_square_at(500)
   expect tab.count(css(".bar")) == 12 and tab.count(css(".too-few")) == 2
 
   // These are the levels of 7.03%, 5% and 4.74%.
@@ -27,7 +28,7 @@ test "below 0.1%, the dashed line lies on the floor and the chosen bar has no he
     with test_tabs {
   tab = open_tab("/#16c81398.9.2-100---.square")
   tab.click("Rest")
-  expect reading(tab) == "90 wheels at 0.09%"
+  expect count_and_tolerance(tab) == "90 wheels at 0.09%"
 
   // The first gridline is the floor, and its label follows it.
   expect tab.texts(css(".gridline:first-of-type + text")) == ["0.1%"]

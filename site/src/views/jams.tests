@@ -1,14 +1,14 @@
 import test_tabs { BrowserTab, css, open_tab, wait }
-import ../reading {
-  attribute, axle, degrees, doodle_path, draw, enter, is_circle, numbers, open_bench, open_fine_cat,
-  open_resting_square, open_square, path, position, slide_to, square_path, tap_wall, tinker,
-  triangle,
-}
 import ../rules/fit { Fit }
 import ../rules/link
 import ../rules/presets { Preset }
 import ../rules/shapes { distance_to_line, polygon }
 import ../rules/vector { Vector }
+import ../testing/opening { open_bench, open_fine_cat, open_square_at }
+import ../testing/reading {
+  attribute, axle, degrees, doodle_path, is_circle, numbers, path, position, square_path,
+}
+import ../testing/working { draw, enter, slide_to, tap_wall, tinker, triangle }
 
 with test_tabs
 
@@ -16,7 +16,7 @@ const second = "Wheel 2, 3 turns counterclockwise"
 const third = "Wheel 3, 5 turns clockwise"
 
 test "the rack lists the wheels, largest first" {
-  expect open_square().texts(css(".pegs .turns")) == ["1 ↻", "3 ↺", "5 ↻"]
+  expect open_square_at(500).texts(css(".pegs .turns")) == ["1 ↻", "3 ↺", "5 ↻"]
 }
 
 test "the rack lists all of a long chain's wheels, in their order" {
@@ -37,7 +37,7 @@ test "the rack's heading says that its order is as built, while a changed wheel 
 }
 
 test "a tap on the wall jams a wheel, and a second tap restores the picture" {
-  tab = open_square()
+  tab = open_square_at(500)
   tab.click("Rest")
   earlier = path(tab, ".picture")
   brush = position(tab, ".brush")
@@ -95,7 +95,7 @@ test "a tap on a cross frees its wheel and no other, wherever it shows" {
 }
 
 test "a tap on bare wall jams nothing, and nor does a right click" {
-  tab = open_square()
+  tab = open_square_at(500)
   draw(tab, [(620, 620)])
   tab.point_at(css(".wall"), 320.0, 400.0)
   tab.right_click(css(".wall"))
@@ -103,7 +103,7 @@ test "a tap on bare wall jams nothing, and nor does a right click" {
 }
 
 test "a tap on the brush never jams a wheel that's too small to be drawn" {
-  tab = open_square()
+  tab = open_square_at(500)
   tab.click("Rest")
   slide_to(tab, 30)
   expect tab.count(css(".wheel")) < tab.count(css(".pegs button"))
@@ -112,7 +112,7 @@ test "a tap on the brush never jams a wheel that's too small to be drawn" {
 }
 
 test "a jammed wheel holds its angle, and is back in step once it's freed" {
-  tab = open_square()
+  tab = open_square_at(500)
   slide_to(tab, 1000)
   earlier = path(tab, ".picture")
   wait(500ms)
@@ -131,7 +131,7 @@ test "a jammed wheel holds its angle, and is back in step once it's freed" {
 }
 
 test "the gold is what lies outside the other wheels' picture" {
-  tab = open_square()
+  tab = open_square_at(500)
   slide_to(tab, 1000)
   earlier = path(tab, ".picture")
   tab.click(second)
@@ -173,7 +173,7 @@ test "a jam late in a long chain takes out just that wheel, and freeing puts it 
 }
 
 test "several wheels are freed at once" {
-  tab = open_square()
+  tab = open_square_at(500)
   earlier = path(tab, ".picture")
   tab.click(second)
   tab.click(third)
@@ -183,7 +183,7 @@ test "several wheels are freed at once" {
 }
 
 test "a jam goes with its wheel, and with its doodle" {
-  tab = open_square()
+  tab = open_square_at(500)
   tab.click(second)
   tab.click(third)
   slide_to(tab, 1000)
@@ -194,20 +194,20 @@ test "a jam goes with its wheel, and with its doodle" {
 }
 
 test "the keyboard moves along the rack, and jams" {
-  tab = open_square()
+  tab = open_square_at(500)
   tab.press_in(second, "right")
   tab.press("enter")
   expect tab.texts(css(".pegs [aria-pressed=true] .turns")) == ["5 ↻"]
 }
 
 test "Alt+Left, which is the browser's Back, doesn't move along the rack" {
-  tab = open_square()
+  tab = open_square_at(500)
   tab.press_in(second, "alt+left")
   expect tab.is_focused(css("#wheel-1"))
 }
 
 test "the rack leaves any key that's pressed with Alt, Ctrl or Meta to the browser" {
-  tab = open_square()
+  tab = open_square_at(500)
   for held in ["alt", "ctrl", "meta"] {
     for name in ["left", "right", "home", "end", "pageup", "pagedown"] {
       tab.press_in(second, "{held}+{name}")
@@ -217,7 +217,7 @@ test "the rack leaves any key that's pressed with Alt, Ctrl or Meta to the brows
 }
 
 test "a wheel lights up under the pointer, on the wall or in the rack" {
-  tab = open_square()
+  tab = open_square_at(500)
   tab.hover(third)
   expect tab.count(css(".wheel.lit:nth-child(3)")) == 1
   tab.point_at(css(".wall"), 320.0, 400.0)
@@ -225,7 +225,7 @@ test "a wheel lights up under the pointer, on the wall or in the rack" {
 }
 
 test "a wheel that was taken off under the pointer isn't lit when it comes back" {
-  tab = open_square()
+  tab = open_square_at(500)
   tab.point_at(css("#wheel-2"), 10.0, 10.0)
   tab.press_in("Tolerance", "home")
   tab.hover("Rest")
@@ -234,7 +234,7 @@ test "a wheel that was taken off under the pointer isn't lit when it comes back"
 }
 
 test "however the wheels come and go, the one that's lit is the one under the pointer" {
-  tab = open_square()
+  tab = open_square_at(500)
   tab.click("Rest")
   tab.click("Cat")
   (is_by_slider, moves_away) = (each(true, false), each(true, false))
@@ -251,7 +251,7 @@ test "however the wheels come and go, the one that's lit is the one under the po
 }
 
 test "a jam shows the wheel's bulges in gold, on the earlier picture" {
-  tab = open_square()
+  tab = open_square_at(500)
   earlier = path(tab, ".picture")
   tab.click(second)
   expect tab.count(css(".bulge")) == 4 and path(tab, ".earlier") == earlier
@@ -278,7 +278,7 @@ test "a straight line's jam has a bulge at each tip, and none along the blue lin
 }
 
 test "a square's small wheels have their bulges counted, however thin" {
-  tab = open_resting_square()
+  tab = open_square_at(200, is_resting: true)
   for (nth, made) in [(2, 4), (3, 4), (4, 8), (8, 16)] {
     tab.click(css("#wheel-{nth - 1}"))
     expect tab.has_text(css(".report"), "it pushed out the {made} bulges in gold.")
@@ -311,7 +311,7 @@ test "a wheel that always points back at the hub makes no bulge" {
 }
 
 test "with every wheel jammed, the brush stands still and the whole outline is gold" {
-  tab = open_square()
+  tab = open_square_at(500)
   for label in ["Wheel 1, 1 turn clockwise", second, third] { tab.click(label) }
   wait(500ms)
   brush = position(tab, ".brush")

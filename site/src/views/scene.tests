@@ -1,10 +1,10 @@
 import random
-import test_tabs { BrowserTab, css, open_blank_tab, open_tab, wait }
-import ../reading {
-  attribute, degrees, numbers, open_square, own_paths, path, position, rope_end, triangle,
-}
+import test_tabs { css, open_tab, wait }
 import ../rules/shapes { distance_to_line, points }
 import ../rules/vector { Vector }
+import ../testing/opening { open_on_screen, open_square_at }
+import ../testing/reading { attribute, degrees, numbers, own_paths, path, position, rope_end }
+import ../testing/working { triangle }
 
 with test_tabs
 
@@ -15,19 +15,11 @@ test "on a phone, the wall fills the width and nothing spills out" {
   expect not tab.overflows_horizontally(css("html"))
 }
 
-fn open_phone(width: Int, height: Int) -> BrowserTab {
-  tab = open_blank_tab()
-  tab.add_touch_screen()
-  tab.set_reduced_motion(true)
-  tab.resize(width, height)
-  tab.visit("/")
-  tab
-}
-
 test "on a phone on its side, the whole wall shows, a swipe beside it scrolls, and one on it draws" {
   set_time_limit(120s)
   (width, height) = each((568, 320), (640, 360), (844, 390))
-  (tab, wall) = (open_phone(width, height), css(".wall"))
+  tab = open_on_screen(width, height, has_touch: true, has_less_motion: true)
+  wall = css(".wall")
   box = tab.bounding_box(wall)
   expect box.height <= F64(height) and box.width <= F64(width) * 2.0 / 3.0
   expect not tab.overflows_horizontally(css("html"))
@@ -56,7 +48,7 @@ test "on a phone on its side, the whole wall shows, a swipe beside it scrolls, a
 
 test "on any screen that's wider than it's high, the wall fits and leaves a third of the width" {
   set_time_limit(120s)
-  tab = open_phone(390, 800)
+  tab = open_on_screen(390, 800, has_touch: true, has_less_motion: true)
   tab.click("Tinker")
 
   // The page is laid out anew past 640 and 960.
@@ -86,7 +78,7 @@ test "an upright screen and a desktop's window keep their large wall" {
 }
 
 test "the donkey, the well wheel and a wheel of one turn keep in step" {
-  tab = open_square()
+  tab = open_square_at(500)
   tab.set_frame_rate(10)
   start = position(tab, ".footprint")
   wait(6s)
@@ -99,5 +91,5 @@ test "the donkey, the well wheel and a wheel of one turn keep in step" {
 }
 
 test "the rope runs to the chain's hub" {
-  expect rope_end(open_square()).distance_to(Vector(320.0, 320.0)) < 0.2
+  expect rope_end(open_square_at(500)).distance_to(Vector(320.0, 320.0)) < 0.2
 }

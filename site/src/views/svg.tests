@@ -1,4 +1,4 @@
-import ../reading { numbers }
+import ../testing/reading { numbers }
 
 type Line = List<(u8, u8)> where it.size >= 1
 

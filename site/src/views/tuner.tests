@@ -1,15 +1,17 @@
-import test_tabs { BrowserTab, css, open_blank_tab, open_tab, wait }
-import ../reading {
-  attribute, is_circle, is_on_diagonal, jammed, numbers, open_bench, open_resting_square, path,
-  position, reading, slide_to, thumb, tinker,
-}
+import test_tabs { BrowserTab, css, open_tab, wait }
 import ../rules/link
 import ../rules/shapes { bow_tie, with_checksum, zigzag }
 import ../rules/vector { Vector }
+import ../testing/opening { open_bench, open_on_screen, open_square_at }
+import ../testing/reading {
+  attribute, count_and_tolerance, is_circle, is_on_diagonal, jammed, numbers, path, position, thumb,
+}
+import ../testing/working { slide_to, tinker }
 
 with test_tabs
 
-fn square_at(limit: Int) -> Text { "/#{with_checksum("{limit}.2-100---.square")}" }
+// The address of a square at this tolerance, which only a tinkered link can hold.
+fn tinkered_square(limit: Int) -> Text { "/#{with_checksum("{limit}.2-100---.square")}" }
 
 test "the thumb shows at the nearest stop, and the rougher on a tie" {
   (limit, shown, stop): (Int, Text, Int) = each(
@@ -18,8 +20,8 @@ test "the thumb shows at the nearest stop, and the rougher on a tie" {
     (4713, "1 wheel at 47.13%", 4000),
     (29, "45 wheels at 0.29%", 30),
   )
-  tab = open_tab(square_at(limit))
-  expect reading(tab) == shown and thumb(tab) == stop
+  tab = open_tab(tinkered_square(limit))
+  expect count_and_tolerance(tab) == shown and thumb(tab) == stop
 }
 
 test "an arrow key goes to the next stop that way, if there is one, and Home and End to the ends" {
@@ -35,18 +37,18 @@ test "an arrow key goes to the next stop that way, if there is one, and Home and
   )
   tab = open_tab("/")
   for key in keys {
-    tab.visit(square_at(from))
+    tab.visit(tinkered_square(from))
     tab.press_in("Tolerance", key)
-    expect tab.texts(css(".limit b")) == [percent(to)] and tab.address() == square_at(to)
+    expect tab.texts(css(".limit b")) == [percent(to)] and tab.address() == tinkered_square(to)
   }
 }
 
 // Returns the count and the tolerance after each click.
-fn readings_after(tab: BrowserTab, labels: [Str]) -> List<Text> {
+fn figures_after(tab: BrowserTab, labels: [Str]) -> List<Text> {
   var found = List<Text>()
   for label in labels {
     tab.click(label)
-    found.push(reading(tab))
+    found.push(count_and_tolerance(tab))
   }
 
   found
@@ -58,13 +60,13 @@ fn is_brush_at(tab: BrowserTab, at: F64) -> Bool {
 }
 
 test "More adds a wheel at a time, and Fewer gives back the line, all at the plain address" {
-  tab = open_resting_square()
+  tab = open_square_at(200, is_resting: true)
   line = path(tab, ".picture")
   always(
     () => tab.address() == "/#square",
     () => {
-      expect readings_after(tab, ["More"]) == ["9 wheels at 1.59%"] and is_brush_at(tab, 124.5)
-      expect readings_after(tab, ["More", "Fewer", "Fewer"])
+      expect figures_after(tab, ["More"]) == ["9 wheels at 1.59%"] and is_brush_at(tab, 124.5)
+      expect figures_after(tab, ["More", "Fewer", "Fewer"])
         == ["10 wheels at 1.43%", "9 wheels at 1.59%", "8 wheels at 1.79%"]
     },
   )
@@ -77,7 +79,7 @@ test "More adds a wheel at a time, and Fewer gives back the line, all at the pla
 }
 
 test "Fewer goes down to one wheel, and is then off" {
-  tab = open_resting_square()
+  tab = open_square_at(200, is_resting: true)
   for shown in ["2.04%", "2.38%", "2.86%", "3.57%", "4.74%", "7.03%", "13.4%"] {
     expect not tab.is_disabled("Fewer")
     tab.press_in("Fewer", "enter")
@@ -87,26 +89,26 @@ test "Fewer goes down to one wheel, and is then off" {
   expect is_circle(path(tab, ".picture"), Vector(320.0, 320.0), 229.3)
   expect tab.is_disabled("Fewer") and tab.is_focused("Fewer")
   tab.press("enter")
-  expect reading(tab) == "1 wheel at 13.4%"
+  expect count_and_tolerance(tab) == "1 wheel at 13.4%"
   tab.press("tab")
   tab.press("space")
-  expect reading(tab) == "2 wheels at 7.03%"
+  expect count_and_tolerance(tab) == "2 wheels at 7.03%"
 }
 
 test "after More, the slider's arrows go to the stops on either side" {
-  tab = open_resting_square()
-  expect readings_after(tab, ["More"]) == ["9 wheels at 1.59%"] and thumb(tab) == 160
+  tab = open_square_at(200, is_resting: true)
+  expect figures_after(tab, ["More"]) == ["9 wheels at 1.59%"] and thumb(tab) == 160
   (key, shown): (Text, Text) = each(("left", "9 wheels at 1.6%"), ("right", "11 wheels at 1.4%"))
   tab.press_in("Tolerance", key)
-  expect reading(tab) == shown
+  expect count_and_tolerance(tab) == shown
 }
 
 test "a wheel that Fewer takes off comes back free, and the other jams stay" {
-  tab = open_resting_square()
+  tab = open_square_at(200, is_resting: true)
   for index in [1, 7] { tab.click(css("#wheel-{index}")) }
-  expect readings_after(tab, ["Fewer"]) == ["7 wheels at 2.04%"]
+  expect figures_after(tab, ["Fewer"]) == ["7 wheels at 2.04%"]
   expect jammed(tab) == ["2"] and is_brush_at(tab, 143.8)
-  expect readings_after(tab, ["More"]) == ["8 wheels at 1.79%"]
+  expect figures_after(tab, ["More"]) == ["8 wheels at 1.79%"]
   expect jammed(tab) == ["2"] and is_brush_at(tab, 143.1)
 }
 
@@ -123,13 +125,13 @@ test "a wheel that Fewer takes off keeps its changes, and the pick falls to the 
 test "a tinkered link holds the tolerance that More set, and More adds no step to Back" {
   tab = open_bench()
   tinker(tab, 2, "Size", 100)
-  expect readings_after(tab, ["More", "More"])[1] == "10 wheels at 1.43%" and is_brush_at(tab, 71.3)
+  expect figures_after(tab, ["More", "More"])[1] == "10 wheels at 1.43%" and is_brush_at(tab, 71.3)
   expect tab.has_text(css(".verdict"), "by 1.43% as built, and 19.14% as tinkered.")
 
   line = path(tab, ".picture")
   tab.reload()
   for opened in [tab, open_tab(tab.address(), browser: "friend")] {
-    expect reading(opened) == "10 wheels at 1.43%" and path(opened, ".picture") == line
+    expect count_and_tolerance(opened) == "10 wheels at 1.43%" and path(opened, ".picture") == line
   }
 
   tab.back()
@@ -137,42 +139,43 @@ test "a tinkered link holds the tolerance that More set, and More adds no step t
 }
 
 test "another doodle keeps a tolerance that's between the stops" {
-  expect readings_after(open_resting_square(), ["More", "More", "Star"])[2] == "9 wheels at 1.43%"
+  expect figures_after(open_square_at(200, is_resting: true), ["More", "More", "Star"])[2]
+    == "9 wheels at 1.43%"
 }
 
 test "Fewer goes past the Rough end, and another doodle comes back to it" {
-  tab = open_resting_square()
+  tab = open_square_at(200, is_resting: true)
   tab.click("Cat")
   slide_to(tab, 4000)
-  expect reading(tab) == "2 wheels at 40%"
-  expect readings_after(tab, ["Fewer"]) == ["1 wheel at 47.13%"] and thumb(tab) == 4000
-  expect readings_after(tab, ["More", "Fewer", "Star"])
+  expect count_and_tolerance(tab) == "2 wheels at 40%"
+  expect figures_after(tab, ["Fewer"]) == ["1 wheel at 47.13%"] and thumb(tab) == 4000
+  expect figures_after(tab, ["More", "Fewer", "Star"])
     == ["2 wheels at 35.89%", "1 wheel at 47.13%", "1 wheel at 40%"]
 }
 
 test "More goes past the Fine end, and another doodle comes back to it" {
-  tab = open_resting_square()
+  tab = open_square_at(200, is_resting: true)
   slide_to(tab, 30)
-  expect reading(tab) == "44 wheels at 0.3%"
-  expect readings_after(tab, ["More"]) == ["45 wheels at 0.29%"] and thumb(tab) == 30
-  expect readings_after(tab, ["Star"]) == ["49 wheels at 0.3%"]
+  expect count_and_tolerance(tab) == "44 wheels at 0.3%"
+  expect figures_after(tab, ["More"]) == ["45 wheels at 0.29%"] and thumb(tab) == 30
+  expect figures_after(tab, ["Star"]) == ["49 wheels at 0.3%"]
 }
 
 test "choosing the doodle that's on the wall comes back to the Rough end" {
   tab = open_tab("/")
   tab.click("Rest")
   slide_to(tab, 4000)
-  expect readings_after(tab, ["Fewer", "Cat"]) == ["1 wheel at 47.13%", "2 wheels at 40%"]
+  expect figures_after(tab, ["Fewer", "Cat"]) == ["1 wheel at 47.13%", "2 wheels at 40%"]
 }
 
 test "choosing it comes back to the Fine end too, keeps the other jams, and adds no step to Back" {
   tab = open_tab("/")
   for label in ["Rest", "Star", "Square"] { tab.click(label) }
   slide_to(tab, 30)
-  expect readings_after(tab, ["More"]) == ["45 wheels at 0.29%"]
+  expect figures_after(tab, ["More"]) == ["45 wheels at 0.29%"]
   for index in [1, 44] { tab.click(css("#wheel-{index}")) }
   expect jammed(tab) == ["2", "45"]
-  expect readings_after(tab, ["Square"]) == ["44 wheels at 0.3%"] and jammed(tab) == ["2"]
+  expect figures_after(tab, ["Square"]) == ["44 wheels at 0.3%"] and jammed(tab) == ["2"]
   tab.back()
   expect tab.texts(css(".gallery [aria-pressed=true]")) == ["Star"]
 }
@@ -181,20 +184,20 @@ test "the buttons pass over the cat's 17 wheels, which stray more than 16" {
   tab = open_tab("/")
   slide_to(tab, 450)
   line = path(tab, ".picture")
-  expect readings_after(tab, ["More", "Fewer"]) == ["18 wheels at 4.17%", "16 wheels at 4.31%"]
+  expect figures_after(tab, ["More", "Fewer"]) == ["18 wheels at 4.17%", "16 wheels at 4.31%"]
   expect path(tab, ".picture") == line
 }
 
 test "a button with nowhere to go is off, and does nothing" {
   (address, label, shown): (Text, Text, Text) = each(
     ("/#{link.encode(zigzag())}", "More", "511 wheels at 2%"),
-    (square_at(9), "More", "90 wheels at 0.09%"),
+    (tinkered_square(9), "More", "90 wheels at 0.09%"),
     ("/#{with_checksum("5039.2-100---.{link.encode(bow_tie())}")}", "Fewer", "2 wheels at 50.39%"),
   )
   tab = open_tab(address)
   expect tab.is_disabled(label)
   tab.press_in(label, "enter")
-  expect reading(tab) == shown and tab.address() == address
+  expect count_and_tolerance(tab) == shown and tab.address() == address
   expect attribute(tab, ".paint", "stroke-dasharray") != "none"
 }
 
@@ -221,13 +224,10 @@ test "a press shows the whole line on a first lap, and the donkey keeps its plac
 
 // The row was 33.4 high before it had buttons.
 test "the buttons make the count's row no taller, and hold still as the figures change" {
-  tab = open_blank_tab()
-  tab.add_touch_screen()
-  tab.resize(each(1280, 320), 800)
-  tab.visit(square_at(4713))
+  tab = open_on_screen(each(1280, 320), 800, address: tinkered_square(4713), has_touch: true)
   places = tab.bounding_boxes(css(".reading button")).map(box => box.x)
   for limit in [4713, 1] {
-    tab.visit(square_at(limit))
+    tab.visit(tinkered_square(limit))
     expect tab.bounding_boxes(css(".reading button")).map(box => box.x) == places
     expect tab.bounding_box(css(".reading")).height <= 33.4
     expect not tab.overflows_horizontally(css("html, .count, .limit"))

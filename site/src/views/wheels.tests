@@ -1,13 +1,13 @@
 import test_tabs { css, open_blank_tab, wait }
-import ../reading {
-  attribute, axle, degrees, numbers, open_fine_cat, open_square, path, position, radius, slide_to,
-}
 import ../rules/vector { Vector }
+import ../testing/opening { open_fine_cat, open_square_at }
+import ../testing/reading { attribute, axle, degrees, numbers, path, position, radius }
+import ../testing/working { slide_to }
 
 with test_tabs
 
 test "each wheel rides on the rim of the one before, and the last carries the brush" {
-  tab = open_square()
+  tab = open_square_at(500)
   wait(700ms)
   tab.click("Rest")
   expect tab.count(css(".wheel")) == 3
@@ -50,7 +50,7 @@ test "a long chain's wheels are drawn largest first, each at the end of the last
 }
 
 test "in a twelfth of a lap, the wheels turn by 30, -90 and 150 degrees" {
-  tab = open_square()
+  tab = open_square_at(500)
   wait(1s)
   expect degrees(tab, 1).is_near(255.0, 2.0)
   expect degrees(tab, 2).is_near(135.0, 6.0)
@@ -59,7 +59,7 @@ test "in a twelfth of a lap, the wheels turn by 30, -90 and 150 degrees" {
 }
 
 test "the donkey rests, and trots a lap in four seconds" {
-  tab = open_square()
+  tab = open_square_at(500)
   tab.click("Rest")
   start = position(tab, ".brush")
   wait(1s)
@@ -73,7 +73,7 @@ test "the donkey rests, and trots a lap in four seconds" {
 }
 
 test "the paint follows the brush on the first lap, and then stays" {
-  tab = open_square()
+  tab = open_square_at(500)
   tab.set_frame_rate(10)
   wait(3s)
   dashes = numbers(attribute(tab, ".paint", "stroke-dasharray"))
@@ -83,7 +83,7 @@ test "the paint follows the brush on the first lap, and then stays" {
 }
 
 test "moving the slider or jamming a wheel paints the whole picture at once" {
-  tab = open_square()
+  tab = open_square_at(500)
   if each(true, false) { slide_to(tab, 1000) } else { tab.click("Wheel 1, 1 turn clockwise") }
   expect attribute(tab, ".paint", "stroke-dasharray") == "none"
 }

@@ -1,0 +1,39 @@
+// Helpers that work the page's controls. Wheels are counted from 1, as they are on the page.
+import test_tabs { BrowserTab, css }
+import ../rules/tolerance
+import ../rules/vector { Vector }
+
+pub fn slide_to(tab: BrowserTab, limit: tolerance.Stray) {
+  tab.type("Tolerance", "{tolerance.stops.find(limit) else panic("the slider has no such stop")}")
+}
+
+pub fn enter(tab: BrowserTab, field: Str, text: Str) {
+  tab.type(field, text)
+  tab.press("enter")
+}
+
+pub fn tinker(tab: BrowserTab, nth: Int, field: Str, number: Int) {
+  enter(tab, "Wheel", "{nth}")
+  enter(tab, field, "{number}")
+}
+
+// Presses at the first corner and drags through the rest, without letting go.
+pub fn trace_out(tab: BrowserTab, corners: [(Int, Int)]) {
+  for index, (x, y) in corners {
+    tab.point_at(css(".wall"), F64(x), F64(y))
+    if index == 0 { tab.pointer_down() }
+  }
+}
+
+pub fn draw(tab: BrowserTab, corners: [(Int, Int)]) {
+  trace_out(tab, corners)
+  tab.pointer_up()
+}
+
+pub fn tap_wall(tab: BrowserTab, point: Vector) {
+  tab.point_at(css(".wall"), point.x, point.y)
+  tab.pointer_down()
+  tab.pointer_up()
+}
+
+pub const triangle = [(100, 100), (500, 150), (250, 450)]
