@@ -4,16 +4,16 @@ import ./rules/presets { Preset }
 import ./rules/shapes { distance_to_line, worst_miss, zigzag }
 import ./rules/vector { Vector }
 import ./testing/opening { open_fine_cat, open_square_at }
-import ./testing/reading { is_circle, path }
-import ./testing/working { draw, slide_to }
+import ./testing/reading { chosen_doodle, is_circle, path }
+import ./testing/working { click_peg, draw, slide_to }
 
 with test_tabs
 
 test "the page opens on the cat, and shows whichever doodle is chosen" {
   tab = open_tab("/")
-  expect tab.texts(css(".gallery [aria-pressed=true]")) == ["Cat"]
+  expect chosen_doodle(tab) == "Cat"
   tab.click("Square")
-  expect tab.texts(css(".gallery [aria-pressed=true]")) == ["Square"]
+  expect chosen_doodle(tab) == "Square"
   expect tab.attribute(css(".doodle"), "d") == "M120,120 520,120 520,520 120,520Z"
 }
 
@@ -83,7 +83,7 @@ test "every preset's picture closes" {
 
 test "going from many wheels to few, with a late one jammed and pointed at, leaves a whole page" {
   tab = open_tab("/")
-  tab.click(css("#wheel-12"))
+  click_peg(tab, 13)
   slide_to(tab, 500)
   tab.click("Square")
   expect tab.count(css(".wheel")) == 3 and tab.count(css(".pegs button[tabindex='0']")) == 1
@@ -93,7 +93,7 @@ test "a straight line is retraced there and back, and survives a jam" {
   tab = open_square_at(500)
   draw(tab, [(100, 300), (500, 300)])
   expect path(tab, ".picture").all(point => point.y.is_near(300.0, 20.0))
-  tab.click(css("#wheel-0"))
+  click_peg(tab, 1)
   expect tab.has_text(css(".report"), "Wheel 1 is jammed.")
 }
 

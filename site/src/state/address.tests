@@ -5,10 +5,10 @@ import ../rules/presets { Preset }
 import ../rules/shapes { bare_link, polygon, shuttle_link, with_checksum }
 import ../testing/opening { open_bench, open_square_at }
 import ../testing/reading {
-  doodle_path, is_on_diagonal, jammed, own_paths, path, position, radius, square_path,
-  triangle_path,
+  chosen_doodle, doodle_path, is_on_diagonal, jammed, own_paths, path, position, radius,
+  square_path, triangle_path,
 }
-import ../testing/working { draw, enter, slide_to, tinker, triangle }
+import ../testing/working { click_peg, draw, enter, slide_to, tinker, triangle }
 import ../views/svg
 
 with test_tabs
@@ -42,12 +42,12 @@ test "both of two doodles are on offer after Back, a preset and a reload" {
   tab.back()
   tab.click("Star")
   tab.reload()
-  expect tab.texts(css(".gallery [aria-pressed=true]")) == ["Star"]
+  expect chosen_doodle(tab) == "Star"
   expect own_paths(tab) == ["M100,300 500,300Z", triangle_path]
 
   tab.click("Yours 2")
   expect doodle_path(tab) == triangle_path
-  expect tab.texts(css(".gallery [aria-pressed=true]")) == ["Yours 2"]
+  expect chosen_doodle(tab) == "Yours 2"
   expect own_paths(tab) == ["M100,300 500,300Z", triangle_path]
 }
 
@@ -70,13 +70,13 @@ test "Copy link says that it copied, and a preset's link ends with its name" {
 test "a broken link says so, and shows the cat" {
   tab = open_tab("/#oops")
   expect tab.is_visible(unreadable)
-  expect tab.texts(css(".gallery [aria-pressed=true]")) == ["Cat"]
+  expect chosen_doodle(tab) == "Cat"
 }
 
 test "a link whose line would get no wheels is refused as too long" {
   tab = open_tab("/#{shuttle_link(512)}")
   expect tab.is_visible(too_long)
-  expect tab.texts(css(".gallery [aria-pressed=true], .count")) == ["Cat", "33 wheels"]
+  expect chosen_doodle(tab) == "Cat" and tab.texts(css(".count")) == ["33 wheels"]
 }
 
 test "a link that runs to and fro 512 times is too long, unless its checksum is wrong" {
@@ -85,7 +85,7 @@ test "a link that runs to and fro 512 times is too long, unless its checksum is 
     each((with_checksum(shuttle_link(512)), too_long), ("00000000.{shuttle_link(512)}", unreadable))
   tab.visit("/#{text}")
   expect tab.is_visible(message) and tab.count(css(".toast")) == 1
-  expect tab.texts(css(".gallery [aria-pressed=true]")) == ["Star"] and tab.address() == "/#star"
+  expect chosen_doodle(tab) == "Star" and tab.address() == "/#star"
   expect tab.count(css(".gallery button")) == 6
 }
 
@@ -210,7 +210,7 @@ test "a tinkered link opens in another browser, and tinkering adds no steps to B
   tab.back()
   expect radius(tab, 2) == 100.0 and tab.address() == copied
   tab.back()
-  expect tab.texts(css(".gallery [aria-pressed=true]")) == ["Cat"]
+  expect chosen_doodle(tab) == "Cat"
   expect tab.count(css(".changed")) == 0
 }
 
@@ -219,7 +219,7 @@ test "a tinkered link that's cut short leaves the wall, its jams and its address
   tinker(tab, 2, "Size", 100)
   copied = copied_address(tab)
   tinker(tab, 3, "Turns", 2)
-  tab.click(css("#wheel-0"))
+  click_peg(tab, 1)
   (line, address) = (path(tab, ".picture"), tab.address())
   tab.visit(copied[..copied.size - 3])
   expect tab.is_visible(unreadable)
@@ -249,7 +249,7 @@ fn open_triangle(limit: Int, is_changed: Bool, browser: Str = "tab") -> BrowserT
   tab = open_tab("/#{with_checksum(body)}", browser: browser)
   for label in ["Rest", "Tinker"] { tab.click(label) }
   if not is_changed { tab.click("Put all back") }
-  tab.click(css("#wheel-0"))
+  click_peg(tab, 1)
   tab
 }
 
@@ -314,7 +314,7 @@ test "however you tinker and move about, the address opens to your picture with 
     match Fiddle.all[dice.below(Fiddle.all.size)] {
       :resize => tinker(tab, nth, "Size", 1 + dice.below(300))
       :reverse_turns => tab.click(css(".bench [aria-pressed=false]"))
-      :jam => tab.click(css("#wheel-{nth - 1}"))
+      :jam => click_peg(tab, nth)
       :slide => slide_to(tab, [200, 500, 1000][dice.below(3)])
       :put_back => tab.press_in("Put back", "enter")
       :choose => tab.click("Square")

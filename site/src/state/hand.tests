@@ -1,6 +1,6 @@
 import test_tabs { css, wait }
 import ../testing/opening { open_bench, open_square_at }
-import ../testing/reading { doodle_path, jammed, path, radius, square_path, triangle_path }
+import ../testing/reading { doodle_path, jammed, path, peg, radius, square_path, triangle_path }
 import ../testing/working { draw, trace_out, triangle }
 
 with test_tabs
@@ -31,7 +31,7 @@ test "the wall invites a doodle until it has had one" {
 
 test "the invitation goes during a jam or a close-up, and is back afterward" {
   tab = open_bench()
-  for control in [css("#wheel-1"), "Close-up"] {
+  for control in [css(peg(2)), "Close-up"] {
     expect tab.is_visible(invitation)
     tab.click(control)
     expect not tab.is_visible(invitation)

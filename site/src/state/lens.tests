@@ -1,7 +1,7 @@
 import test_tabs { css, wait }
 import ../rules/vector { Vector }
 import ../testing/opening { open_fine_cat, open_square_at }
-import ../testing/reading { degrees, doodle_path, position, triangle_path }
+import ../testing/reading { degrees, doodle_path, jammed_turns, position, triangle_path }
 import ../testing/working { draw, triangle }
 
 with test_tabs
@@ -13,7 +13,7 @@ test "in a close-up, a tap jams the wheel that shows under it" {
 
   // The brush is in the middle, so the third wheel's axle is 5 × 9.17 down the diagonal from there.
   draw(tab, [(352, 352)])
-  expect tab.texts(css(".pegs [aria-pressed=true] .turns")) == ["5 ↻"]
+  expect jammed_turns(tab) == ["5 ↻"]
 
   (wall, brush) = (tab.bounding_box(css(".wall")), tab.bounding_box(css(".brush")))
   expect (brush.x + brush.width / 2.0).is_near(wall.x + wall.width / 2.0, 1.0)

@@ -1,6 +1,6 @@
 import test_tabs { BrowserTab, css, open_tab }
 import ../rules/shapes { polygon }
-import ../testing/reading { doodle_path, own_paths }
+import ../testing/reading { chosen_doodle, doodle_path, own_paths }
 import ../testing/working { draw }
 
 with test_tabs
@@ -31,7 +31,7 @@ test "a seventh doodle pushes out the oldest, and a repeat or a speck changes no
   open_links(tab, [4])
   draw(tab, [(20, 20), (45, 30)])
   expect own_paths(tab) == paths([7, 6, 5, 4, 3, 2])
-  expect tab.texts(css(".gallery [aria-pressed=true]")) == ["Yours 4"]
+  expect chosen_doodle(tab) == "Yours 4"
 }
 
 test "a refused link changes nothing, though another tab has pushed out the wall's doodle" {

@@ -1,8 +1,8 @@
 import test_tabs { BrowserTab, css, wait }
 import ../rules/vector { Vector }
 import ../testing/opening { open_square_at }
-import ../testing/reading { axle, is_on_diagonal, path, position, rope_end }
-import ../testing/working { slide_to, tap_wall }
+import ../testing/reading { axle, is_on_diagonal, jammed_turns, path, position, rope_end }
+import ../testing/working { click_peg, slide_to, tap_wall }
 
 with test_tabs
 
@@ -11,7 +11,7 @@ with test_tabs
 const middle = Vector(320.0, 320.0)
 
 fn toggle_and_wait(tab: BrowserTab, nth: Int, time: Duration = 500ms) {
-  tab.click(css("#wheel-{nth - 1}"))
+  click_peg(tab, nth)
   wait(time)
 }
 
@@ -77,8 +77,8 @@ test "after any change in the jams, the machine glides as one piece for under ha
   start = axle(tab, 1)
   change = each(Change.all)
   match change {
-    :jam => tab.click(css("#wheel-0"))
-    :free => tab.click(css("#wheel-1"))
+    :jam => click_peg(tab, 1)
+    :free => click_peg(tab, 2)
     :free_all => tab.click("Free the wheel")
     :slide => slide_to(tab, 1400)
   }
@@ -109,7 +109,7 @@ test "pointing and a tap find a cross in mid-glide, and the machine turns back f
   tab.point_at(css(".wall"), cross.x, cross.y)
   expect tab.count(css(".wheel.lit:nth-child(2)")) == 1
   tap_wall(tab, cross)
-  expect tab.texts(css(".pegs [aria-pressed=true] .turns")) == ["1 ↻"] and axle(tab, 1) == hub
+  expect jammed_turns(tab) == ["1 ↻"] and axle(tab, 1) == hub
   wait(500ms)
   expect is_on_diagonal(axle(tab, 1), 482.1)
 }
@@ -117,7 +117,7 @@ test "pointing and a tap find a cross in mid-glide, and the machine turns back f
 test "a close-up follows the brush all through a glide" {
   tab = open_square_at(200, is_resting: true)
   tab.click("Close-up")
-  tab.click(css("#wheel-0"))
+  click_peg(tab, 1)
   for _ in 0..5 {
     expect is_on_diagonal(position(tab, ".brush") * 5.0 + position(tab, ".wall .close"), 320.0)
     wait(100ms)
@@ -135,7 +135,7 @@ test "a new doodle's machine is in its place at once, even in mid-glide" {
 test "for someone who asks for less motion, the machine is in its place at once" {
   tab = open_square_at(200, is_resting: true)
   tab.set_reduced_motion(true)
-  tab.click(css("#wheel-0"))
+  click_peg(tab, 1)
   expect is_on_diagonal(axle(tab, 1), 482.1)
   tab.click("Free the wheel")
   expect axle(tab, 1) == middle

@@ -2,9 +2,9 @@ import test_tabs { BrowserTab, css, wait }
 import ../rules/vector { Vector }
 import ../testing/opening { open_bench }
 import ../testing/reading {
-  attribute, axle, is_circle, is_on_diagonal, jammed, path, position, radius,
+  attribute, axle, is_circle, is_on_diagonal, jammed, path, peg, position, radius,
 }
-import ../testing/working { enter, slide_to, tap_wall, tinker }
+import ../testing/working { click_peg, enter, slide_to, tap_wall, tinker }
 
 with test_tabs
 
@@ -26,8 +26,8 @@ test "a larger wheel moves the brush, and Put back restores the line point for p
   expect readings(tab) == "25.5, 3 Counterclockwise, 225"
   enter(tab, "Size", "100")
   expect is_on_diagonal(position(tab, ".brush"), 72.3) and radius(tab, 2) == 100.0
-  expect tab.count(css(".changed")) == 1 and tab.count(css("#wheel-1 .changed")) == 1
-  expect tab.name_of(css("#wheel-1")) == "Wheel 2, 3 turns counterclockwise, changed"
+  expect tab.count(css(".changed")) == 1 and tab.count(css("{peg(2)} .changed")) == 1
+  expect tab.name_of(css(peg(2))) == "Wheel 2, 3 turns counterclockwise, changed"
 
   tab.click("Put back")
   expect path(tab, ".picture") == earlier and tab.address() == "/#square"
@@ -47,7 +47,7 @@ test "an enlarged wheel keeps its place, and a tap goes by the sizes as they now
   tinker(tab, 3, "Size", 300)
   expect tab.value("Wheel") == "3" and tab.texts(css(".count")) == ["8 wheels"]
   expect radius(tab, 3) == 300.0 and is_on_diagonal(axle(tab, 3), 139.9) and bars(tab) == chart
-  expect attribute(tab, "#wheel-2 .rim", "r") == "22"
+  expect attribute(tab, "{peg(3)} .rim", "r") == "22"
   tap_wall(tab, Vector(300.0, 300.0))
   expect jammed(tab) == ["1"]
 }
@@ -78,7 +78,7 @@ test "a changed wheel jams like any other, and is still changed once it's freed"
   tab = open_bench()
   tinker(tab, 2, "Size", 100)
   tinkered = path(tab, ".picture")
-  tab.click(css("#wheel-1"))
+  click_peg(tab, 2)
   expect_places(tab, 390.7, 143.1, 72.3)
   expect path(tab, ".earlier") == tinkered and path(tab, ".bulge-fill") == tinkered
   expect readings(tab) == "100, 3 Counterclockwise, 225"
@@ -90,7 +90,7 @@ test "the report goes by a jammed wheel's turns as they now are" {
   tab = open_bench()
   slide_to(tab, 1000)
   tinker(tab, 2, "Turns", 6)
-  tab.click(css("#wheel-1"))
+  click_peg(tab, 2)
   expect tab.texts(css(".report")) == [
     "Wheel 2 is jammed. With 6 turns counterclockwise in each lap, it pushed out the 7 bulges in gold.",
   ]
@@ -99,7 +99,7 @@ test "the report goes by a jammed wheel's turns as they now are" {
 test "changing a jammed wheel frees it, and so does undoing that, while other jams stay" {
   set_time_limit(120s)
   tab = open_bench()
-  for index in [1, 2] { tab.click(css("#wheel-{index}")) }
+  for nth in [2, 3] { click_peg(tab, nth) }
   tinker(tab, 2, "Start", 360)
   tab.click("Counterclockwise")
   expect jammed(tab) == ["2", "3"]
@@ -108,7 +108,7 @@ test "changing a jammed wheel frees it, and so does undoing that, while other ja
   expect jammed(tab) == ["3"]
   expect_places(tab, 326.5, 167.6, 161.1)
 
-  tab.click(css("#wheel-1"))
+  click_peg(tab, 2)
   tab.click(each("Put all back", "Put back"))
   expect jammed(tab) == ["3"]
   expect_places(tab, 326.5, 131.5, 125.0)

@@ -7,8 +7,15 @@ pub fn is_on_diagonal(point: Vector, at: F64) -> Bool {
   point.x.is_near(at, 0.055) and point.y.is_near(at, 0.055)
 }
 
+// The selector of a wheel's button in the rack, whose id counts from 0.
+pub fn peg(nth: Int) -> Text { "#wheel-{nth - 1}" }
+
 // The numbers of the wheels that the rack shows as jammed.
 pub fn jammed(tab: BrowserTab) -> List<Text> { tab.texts(css(".pegs [aria-pressed=true] .place")) }
+
+pub fn jammed_turns(tab: BrowserTab) -> List<Text> {
+  tab.texts(css(".pegs [aria-pressed=true] .turns"))
+}
 
 // The stop that the slider's thumb shows at.
 pub fn thumb(tab: BrowserTab) -> tolerance.Stray {
@@ -60,6 +67,11 @@ pub fn rope_end(tab: BrowserTab) -> Vector {
 }
 
 pub fn doodle_path(tab: BrowserTab) -> Text { attribute(tab, ".doodle", "d") }
+
+// The label of the gallery's chosen doodle. If it marks several, they're all here.
+pub fn chosen_doodle(tab: BrowserTab) -> Text {
+  tab.texts(css(".gallery [aria-pressed=true]")).join(" and ")
+}
 
 // The paths of the thumbnails that follow the six presets.
 pub fn own_paths(tab: BrowserTab) -> List<Text> {

@@ -2,10 +2,14 @@
 import test_tabs { BrowserTab, css }
 import ../rules/tolerance
 import ../rules/vector { Vector }
+import ./reading { peg }
 
 pub fn slide_to(tab: BrowserTab, limit: tolerance.Stray) {
   tab.type("Tolerance", "{tolerance.stops.find(limit) else panic("the slider has no such stop")}")
 }
+
+// Jams a wheel, or frees it, by its button in the rack.
+pub fn click_peg(tab: BrowserTab, nth: Int) { tab.click(css(peg(nth))) }
 
 pub fn enter(tab: BrowserTab, field: Str, text: Str) {
   tab.type(field, text)

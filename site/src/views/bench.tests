@@ -2,8 +2,8 @@ import random
 import test_tabs { BrowserTab, css, wait }
 import ../rules/vector { Vector }
 import ../testing/opening { open_bench, open_on_screen }
-import ../testing/reading { axle, jammed, position, radius }
-import ../testing/working { enter, slide_to, tap_wall, tinker }
+import ../testing/reading { axle, jammed, peg, position, radius }
+import ../testing/working { click_peg, enter, slide_to, tap_wall, tinker }
 
 with test_tabs
 
@@ -67,7 +67,7 @@ test "a picked wheel is marked on the wall, even if it's too small to be drawn" 
 test "with the bench open, taps still jam, and leave the pick alone" {
   tab = open_bench()
   tap_wall(tab, Vector(172.0, 172.0))
-  tab.click(css("#wheel-2"))
+  click_peg(tab, 3)
   expect jammed(tab) == ["2", "3"]
   expect_pick(tab, 1)
 }
@@ -77,8 +77,8 @@ test "the rack scrolls to the picked wheel" {
   slide_to(tab, 30)
   for nth in [44, 20, 1] {
     enter(tab, "Wheel", "{nth}")
-    (peg, rack) = (tab.bounding_box(css("#wheel-{nth - 1}")), tab.bounding_box(css(".pegs")))
-    expect rack.x <= peg.x and peg.x + peg.width <= rack.x + rack.width
+    (button, rack) = (tab.bounding_box(css(peg(nth))), tab.bounding_box(css(".pegs")))
+    expect rack.x <= button.x and button.x + button.width <= rack.x + rack.width
   }
 }
 
@@ -94,7 +94,7 @@ test "while a changed wheel is mounted, the page gives both strays, whatever is 
   expect tab.texts(css(".verdict")) == plain
 
   tinker(tab, 3, "Size", 300)
-  tab.click(css("#wheel-2"))
+  click_peg(tab, 3)
   expect tab.has_text(
     css(".verdict"),
     "Unjammed, the brush strays by 1.79% as built, and 73.18% as tinkered.",
@@ -286,7 +286,7 @@ test "whatever is clicked or touched after a number is typed, it's as if Enter h
   for tab in [hasty, careful] { tab.click("Tinker") }
 
   controls: List<Text> = [
-    "Star", "Square", css("#wheel-2"), css(".wall"), "Size slider", "Turns slider", "Start slider",
+    "Star", "Square", css(peg(3)), css(".wall"), "Size slider", "Turns slider", "Start slider",
     "Counterclockwise", "Put back", "Tolerance", "Previous", "Turns", "More", "Put all back",
   ]
 

@@ -6,9 +6,10 @@ import ../rules/shapes { distance_to_line, polygon }
 import ../rules/vector { Vector }
 import ../testing/opening { open_bench, open_fine_cat, open_square_at }
 import ../testing/reading {
-  attribute, axle, degrees, doodle_path, is_circle, numbers, path, position, square_path,
+  attribute, axle, degrees, doodle_path, is_circle, jammed_turns, numbers, path, peg, position,
+  square_path,
 }
-import ../testing/working { draw, enter, slide_to, tap_wall, tinker, triangle }
+import ../testing/working { click_peg, draw, enter, slide_to, tap_wall, tinker, triangle }
 
 with test_tabs
 
@@ -44,7 +45,7 @@ test "a tap on the wall jams a wheel, and a second tap restores the picture" {
 
   // The second wheel's axle is at (158, 158), and the hand wobbles a little.
   draw(tab, [(172, 172), (176, 175)])
-  expect tab.texts(css(".pegs [aria-pressed=true] .turns")) == ["3 ↺"]
+  expect jammed_turns(tab) == ["3 ↺"]
   expect path(tab, ".picture") != earlier
   wait(500ms)
   expect position(tab, ".brush").distance_to(brush + Vector(18.02, 18.02)) < 0.02
@@ -58,7 +59,7 @@ test "a tap on the cross of the clef's first wheel frees it, though others overl
   tab = open_tab("/#clef")
   tab.click("Rest")
   earlier = path(tab, ".picture")
-  tab.click(css("#wheel-0"))
+  click_peg(tab, 1)
   tap_wall(tab, axle(tab, 1))
   expect tab.count(css(".wheel.jammed")) == 0 and path(tab, ".picture") == earlier
 }
@@ -76,7 +77,7 @@ test "a tap on a cross frees its wheel and no other, wherever it shows" {
   for nth in 1..=10 {
     // These are the cross's middle, and most of the way along one of its sticks.
     for along in [0.0, 1.0] {
-      tab.click(css("#wheel-{nth - 1}"))
+      click_peg(tab, nth)
       size = numbers(attribute(tab, ".wedge", "transform"))[0]
       stick = Vector.polar(size * along, (degrees(tab, nth) + 45.0).to_radians())
       shown = (axle(tab, nth) + stick) * zoom + position(tab, ".wall > g")
@@ -142,7 +143,7 @@ test "the gold is what lies outside the other wheels' picture" {
 test "with the cat's third wheel jammed, the gold ends on the blue line" {
   tab = open_tab("/")
   tab.click("Rest")
-  tab.click(css("#wheel-2"))
+  click_peg(tab, 3)
   wait(500ms)
   blue = path(tab, ".picture")
 
@@ -156,7 +157,7 @@ test "a jam late in a long chain takes out just that wheel, and freeing puts it 
   tab = open_fine_cat()
   earlier = path(tab, ".picture")
   wait(1s)
-  tab.click(css("#wheel-70"))
+  click_peg(tab, 71)
   expect tab.has_text(css(".report"), "Wheel 71 is jammed.")
   expect path(tab, ".picture") != earlier and path(tab, ".earlier") == earlier
 
@@ -168,7 +169,7 @@ test "a jam late in a long chain takes out just that wheel, and freeing puts it 
   }
 
   wait(1s)
-  tab.click(css(each("#wheel-70", ".report ~ button")))
+  tab.click(css(each(peg(71), ".report ~ button")))
   expect path(tab, ".picture") == earlier
 }
 
@@ -188,7 +189,7 @@ test "a jam goes with its wheel, and with its doodle" {
   tab.click(third)
   slide_to(tab, 1000)
   slide_to(tab, 500)
-  expect tab.texts(css(".pegs [aria-pressed=true] .turns")) == ["3 ↺"]
+  expect jammed_turns(tab) == ["3 ↺"]
   draw(tab, triangle)
   expect tab.count(css(".jammed")) == 0
 }
@@ -197,13 +198,13 @@ test "the keyboard moves along the rack, and jams" {
   tab = open_square_at(500)
   tab.press_in(second, "right")
   tab.press("enter")
-  expect tab.texts(css(".pegs [aria-pressed=true] .turns")) == ["5 ↻"]
+  expect jammed_turns(tab) == ["5 ↻"]
 }
 
 test "Alt+Left, which is the browser's Back, doesn't move along the rack" {
   tab = open_square_at(500)
   tab.press_in(second, "alt+left")
-  expect tab.is_focused(css("#wheel-1"))
+  expect tab.is_focused(css(peg(2)))
 }
 
 test "the rack leaves any key that's pressed with Alt, Ctrl or Meta to the browser" {
@@ -226,7 +227,7 @@ test "a wheel lights up under the pointer, on the wall or in the rack" {
 
 test "a wheel that was taken off under the pointer isn't lit when it comes back" {
   tab = open_square_at(500)
-  tab.point_at(css("#wheel-2"), 10.0, 10.0)
+  tab.point_at(css(peg(3)), 10.0, 10.0)
   tab.press_in("Tolerance", "home")
   tab.hover("Rest")
   tab.press_in("Tolerance", "end")
@@ -239,10 +240,10 @@ test "however the wheels come and go, the one that's lit is the one under the po
   tab.click("Cat")
   (is_by_slider, moves_away) = (each(true, false), each(true, false))
   for nth in [1, 6] {
-    tab.point_at(css("#wheel-{nth - 1}"), 10.0, 10.0)
+    tab.point_at(css(peg(nth)), 10.0, 10.0)
     expect tab.count(css(".wheel.lit:nth-child({nth})")) == 1
     if is_by_slider { tab.press_in("Tolerance", "home") } else { tab.back() }
-    tab.hover(if moves_away { css("h1") } else { css("#wheel-0") })
+    tab.hover(if moves_away { css("h1") } else { css(peg(1)) })
     if is_by_slider { slide_to(tab, 500) } else { tab.forward() }
 
     lit = if moves_away { 0 } else { 1 }
@@ -269,7 +270,7 @@ test "a straight line's jam has a bulge at each tip, and none along the blue lin
   tab.click("Rest")
   expect tab.texts(css(".count")) == ["12 wheels"]
   for first in [5, 3, 1] {
-    for nth in [first, first + 1] { tab.click(css("#wheel-{nth - 1}")) }
+    for nth in [first, first + 1] { click_peg(tab, nth) }
     expect tab.texts(css(".report"))
       == ["2 wheels are jammed. Together, they pushed out the 2 bulges in gold."]
     expect tab.count(css(".bulge")) == 2
@@ -280,7 +281,7 @@ test "a straight line's jam has a bulge at each tip, and none along the blue lin
 test "a square's small wheels have their bulges counted, however thin" {
   tab = open_square_at(200, is_resting: true)
   for (nth, made) in [(2, 4), (3, 4), (4, 8), (8, 16)] {
-    tab.click(css("#wheel-{nth - 1}"))
+    click_peg(tab, nth)
     expect tab.has_text(css(".report"), "it pushed out the {made} bulges in gold.")
     tab.click("Free the wheel")
   }
@@ -291,7 +292,7 @@ test "a wheel that turns once more than the first makes one bulge" {
   slide_to(tab, 1000)
   tinker(tab, 2, "Turns", 2)
   tab.click("Clockwise")
-  tab.click(css("#wheel-1"))
+  click_peg(tab, 2)
   expect tab.count(css(".bulge")) == 1
   expect tab.texts(css(".report"))
     == ["Wheel 2 is jammed. With 2 turns clockwise in each lap, it pushed out the bulge in gold."]
@@ -303,7 +304,7 @@ test "a wheel that always points back at the hub makes no bulge" {
   tinker(tab, 2, "Turns", 1)
   tab.click("Clockwise")
   enter(tab, "Start", "45")
-  tab.click(css("#wheel-1"))
+  click_peg(tab, 2)
   expect tab.count(css(".bulge")) == 0
   expect tab.texts(css(".report")) == [
     "Wheel 2 is jammed. With 1 turn clockwise in each lap, it made no bulge, and only pulled the line in to the dots.",
@@ -322,7 +323,7 @@ test "with every wheel jammed, the brush stands still and the whole outline is g
 
 test "each bulge that's counted is painted, even one of a single point" {
   tab = open_tab("/#clef")
-  tab.click(css("#wheel-7"))
+  click_peg(tab, 8)
   expect tab.has_text(css(".report"), "the 8 bulges in gold")
 
   // SVG paints nothing for a path with no second point.
@@ -342,7 +343,7 @@ fn expect_gold_uncut(tab: BrowserTab) {
 test "a close-up shows the gold that's past the wall's edge" {
   tab = open_tab("/#{link.encode(polygon([(0, 0), (640, 0), (640, 640), (0, 640)]))}")
   slide_to(tab, 1400)
-  tab.click(css("#wheel-0"))
+  click_peg(tab, 1)
   tab.click("Close-up")
   expect_gold_uncut(tab)
 }
@@ -350,7 +351,7 @@ test "a close-up shows the gold that's past the wall's edge" {
 test "no gold is cut off, whichever corner a doodle fills and however rough its picture is" {
   (x, y) = (each(0, 640), each(0, 640))
   tab = open_tab("/#{link.encode(polygon([(x, y), (640 - x, y), (x, 640 - y)]))}")
-  tab.click(css("#wheel-0"))
+  click_peg(tab, 1)
   for limit in [4000, 2000, 1000, 500, 200] {
     slide_to(tab, limit)
     expect_gold_uncut(tab)

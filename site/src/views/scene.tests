@@ -3,7 +3,9 @@ import test_tabs { css, open_tab, wait }
 import ../rules/shapes { distance_to_line, points }
 import ../rules/vector { Vector }
 import ../testing/opening { open_on_screen, open_square_at }
-import ../testing/reading { attribute, degrees, numbers, own_paths, path, position, rope_end }
+import ../testing/reading {
+  attribute, chosen_doodle, degrees, numbers, own_paths, path, position, rope_end,
+}
 import ../testing/working { triangle }
 
 with test_tabs
@@ -33,14 +35,14 @@ test "on a phone on its side, the whole wall shows, a swipe beside it scrolls, a
   tab.finger_move(css(".backdrop"), -200.0, 200.0)
   tab.finger_up()
   expect tab.bounding_box(wall).y < top - 50.0
-  expect tab.texts(css(".gallery [aria-pressed=true]")) == ["Cat"] and own_paths(tab).is_empty()
+  expect chosen_doodle(tab) == "Cat" and own_paths(tab).is_empty()
 
   tab.scroll_by(css(".pegs"), 0.0, tab.bounding_box(wall).y - top)
   corners = points(triangle)
   tab.finger_down(wall, corners[0].x, corners[0].y)
   for corner in corners[1..] { tab.finger_move(wall, corner.x, corner.y) }
   tab.finger_up()
-  expect tab.texts(css(".gallery [aria-pressed=true]")) == ["Yours 1"]
+  expect chosen_doodle(tab) == "Yours 1"
   drawn = path(tab, ".doodle")
   expect corners.all(corner => drawn.has(corner))
   expect drawn.all(point => distance_to_line(point, corners) < 1.0)

@@ -4,9 +4,10 @@ import ../rules/shapes { bow_tie, with_checksum, zigzag }
 import ../rules/vector { Vector }
 import ../testing/opening { open_bench, open_on_screen, open_square_at }
 import ../testing/reading {
-  attribute, count_and_tolerance, is_circle, is_on_diagonal, jammed, numbers, path, position, thumb,
+  attribute, chosen_doodle, count_and_tolerance, is_circle, is_on_diagonal, jammed, numbers, path,
+  position, thumb,
 }
-import ../testing/working { slide_to, tinker }
+import ../testing/working { click_peg, slide_to, tinker }
 
 with test_tabs
 
@@ -105,7 +106,7 @@ test "after More, the slider's arrows go to the stops on either side" {
 
 test "a wheel that Fewer takes off comes back free, and the other jams stay" {
   tab = open_square_at(200, is_resting: true)
-  for index in [1, 7] { tab.click(css("#wheel-{index}")) }
+  for nth in [2, 8] { click_peg(tab, nth) }
   expect figures_after(tab, ["Fewer"]) == ["7 wheels at 2.04%"]
   expect jammed(tab) == ["2"] and is_brush_at(tab, 143.8)
   expect figures_after(tab, ["More"]) == ["8 wheels at 1.79%"]
@@ -135,7 +136,7 @@ test "a tinkered link holds the tolerance that More set, and More adds no step t
   }
 
   tab.back()
-  expect tab.texts(css(".gallery [aria-pressed=true]")) == ["Cat"]
+  expect chosen_doodle(tab) == "Cat"
 }
 
 test "another doodle keeps a tolerance that's between the stops" {
@@ -173,11 +174,11 @@ test "choosing it comes back to the Fine end too, keeps the other jams, and adds
   for label in ["Rest", "Star", "Square"] { tab.click(label) }
   slide_to(tab, 30)
   expect figures_after(tab, ["More"]) == ["45 wheels at 0.29%"]
-  for index in [1, 44] { tab.click(css("#wheel-{index}")) }
+  for nth in [2, 45] { click_peg(tab, nth) }
   expect jammed(tab) == ["2", "45"]
   expect figures_after(tab, ["Square"]) == ["44 wheels at 0.3%"] and jammed(tab) == ["2"]
   tab.back()
-  expect tab.texts(css(".gallery [aria-pressed=true]")) == ["Star"]
+  expect chosen_doodle(tab) == "Star"
 }
 
 test "the buttons pass over the cat's 17 wheels, which stray more than 16" {

@@ -1,8 +1,8 @@
 import test_tabs { css, open_blank_tab, wait }
 import ../rules/vector { Vector }
 import ../testing/opening { open_fine_cat, open_square_at }
-import ../testing/reading { attribute, axle, degrees, numbers, path, position, radius }
-import ../testing/working { slide_to }
+import ../testing/reading { attribute, axle, degrees, numbers, path, peg, position, radius }
+import ../testing/working { click_peg, slide_to }
 
 with test_tabs
 
@@ -26,7 +26,7 @@ test "a long chain's brush is on its picture, at the place that the donkey has r
   // The lap starts at the tip of an ear, which takes even the smallest wheels to reach.
   expect position(tab, ".brush") == path(tab, ".picture")[0]
 
-  for jammed in [150, 60, 2] {
+  for nth in [151, 61, 3] {
     wait(3s)
     picture = path(tab, ".picture")
     steps = numbers(attribute(tab, ".well-wheel", "transform"))[2] / 360.0 * 1024.0
@@ -35,7 +35,7 @@ test "a long chain's brush is on its picture, at the place that the donkey has r
 
     // The brush curves a little between two points, where the picture runs straight.
     expect position(tab, ".brush").distance_to(reached) < 0.2
-    tab.click(css("#wheel-{jammed}"))
+    click_peg(tab, nth)
   }
 }
 
@@ -55,7 +55,7 @@ test "in a twelfth of a lap, the wheels turn by 30, -90 and 150 degrees" {
   expect degrees(tab, 1).is_near(255.0, 2.0)
   expect degrees(tab, 2).is_near(135.0, 6.0)
   expect degrees(tab, 3).is_near(15.0, 10.0)
-  expect numbers(attribute(tab, "#wheel-2 g", "transform"))[0].floor_mod(360.0) == degrees(tab, 3)
+  expect numbers(attribute(tab, "{peg(3)} g", "transform"))[0].floor_mod(360.0) == degrees(tab, 3)
 }
 
 test "the donkey rests, and trots a lap in four seconds" {
