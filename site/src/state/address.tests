@@ -4,10 +4,7 @@ import ../rules/link
 import ../rules/presets { Preset }
 import ../rules/shapes { bare_link, polygon, shuttle_link, with_checksum }
 import ../testing/opening { open_bench, open_square_at }
-import ../testing/reading {
-  chosen_doodle, doodle_path, is_on_diagonal, jammed, own_paths, path, position, radius,
-  square_path, triangle_path,
-}
+import ../testing/reading { chosen_doodle, doodle_path, is_on_diagonal, jammed, own_paths, path, position, radius, square_path, triangle_path }
 import ../testing/working { click_peg, draw, enter, slide_to, tinker, triangle }
 import ../views/svg
 

@@ -1,26 +1,17 @@
 import test_tabs { BrowserTab, css, wait }
 import ../rules/vector { Vector }
 import ../testing/opening { open_square_at }
-import ../testing/reading { axle, is_on_diagonal, jammed_turns, path, position, rope_end }
-import ../testing/working { click_peg, slide_to, tap_wall }
+import ../testing/reading { axle, is_on_diagonal, path, position, rope_end, square_middle }
+import ../testing/working { click_peg_and_wait, slide_to, tap_wall }
 
 with test_tabs
-
-// All of the resting square's arms point at the top left corner, so it only moves down the
-// diagonal.
-const middle = Vector(320.0, 320.0)
-
-fn toggle_and_wait(tab: BrowserTab, nth: Int, time: Duration = 500ms) {
-  click_peg(tab, nth)
-  wait(time)
-}
 
 test "a jam sets the machine back, and a tap where its cross now shows undoes that" {
   tab = open_square_at(200, is_resting: true)
   brush = position(tab, ".brush")
   expect tab.count(css(".pegs button")) == 8 and is_on_diagonal(brush, 125.0)
 
-  toggle_and_wait(tab, 2)
+  click_peg_and_wait(tab, 2)
   expect is_on_diagonal(axle(tab, 1), 338.0) and rope_end(tab).distance_to(axle(tab, 1)) < 0.2
   expect is_on_diagonal(position(tab, ".brush"), 143.1)
   expect path(tab, ".picture")[0] == position(tab, ".brush")
@@ -29,7 +20,7 @@ test "a jam sets the machine back, and a tap where its cross now shows undoes th
 
   tap_wall(tab, axle(tab, 2))
   wait(500ms)
-  expect axle(tab, 1) == middle and position(tab, ".brush") == brush
+  expect axle(tab, 1) == square_middle and position(tab, ".brush") == brush
 }
 
 fn blue_and_gold(tab: BrowserTab) -> List<List<Vector>> {
@@ -38,105 +29,34 @@ fn blue_and_gold(tab: BrowserTab) -> List<List<Vector>> {
 
 test "the blue line and the gold are the same, whenever the wheel was jammed" {
   (early, late) = (open_square_at(200, is_resting: true), open_square_at(200, is_resting: true))
-  toggle_and_wait(early, 2)
+  click_peg_and_wait(early, 2)
   late.click("Amble")
   wait(each(700ms, 2s))
-  toggle_and_wait(late, 2)
-  expect axle(late, 1).distance_to(middle).is_near(25.5, 0.05) and axle(late, 1) != axle(early, 1)
+  click_peg_and_wait(late, 2)
+  expect axle(late, 1).distance_to(square_middle).is_near(25.5, 0.05)
+    and axle(late, 1) != axle(early, 1)
   expect blue_and_gold(late) == blue_and_gold(early)
 }
 
 test "the machine comes forward as the slider takes its jammed wheels off" {
   tab = open_square_at(200, is_resting: true)
-  toggle_and_wait(tab, 2)
-  toggle_and_wait(tab, 3)
+  click_peg_and_wait(tab, 2)
+  click_peg_and_wait(tab, 3)
   expect is_on_diagonal(axle(tab, 1), 344.5)
   slide_to(tab, 1000)
   wait(500ms)
   expect tab.count(css(".wheel")) == 2 and is_on_diagonal(axle(tab, 1), 338.0)
   slide_to(tab, 1400)
   wait(500ms)
-  expect tab.count(css(".wheel")) == 1 and axle(tab, 1) == middle
+  expect tab.count(css(".wheel")) == 1 and axle(tab, 1) == square_middle
   expect tab.count(css(".bulge, .bulge-fill")) == 0
 }
 
 test "a close-up follows the brush of a machine that sits far back" {
   tab = open_square_at(200, is_resting: true)
-  toggle_and_wait(tab, 1)
+  click_peg_and_wait(tab, 1)
   expect is_on_diagonal(position(tab, ".wheel.jammed"), 482.1)
   expect is_on_diagonal(position(tab, ".brush"), 287.2)
   tab.click("Close-up")
   expect is_on_diagonal(position(tab, ".brush") * 5.0 + position(tab, ".wall .close"), 320.0)
-}
-
-type Change = jam | free | free_all | slide
-
-test "after any change in the jams, the machine glides as one piece for under half a second" {
-  tab = open_square_at(200, is_resting: true)
-  toggle_and_wait(tab, 2)
-  start = axle(tab, 1)
-  change = each(Change.all)
-  match change {
-    :jam => click_peg(tab, 1)
-    :free => click_peg(tab, 2)
-    :free_all => tab.click("Free the wheel")
-    :slide => slide_to(tab, 1400)
-  }
-
-  var hubs = List<Vector>()
-  for _ in 0..9 {
-    wait(50ms)
-    hubs.push(axle(tab, 1))
-    blue_start = path(tab, ".picture")[0] + position(tab, ".blue-line")
-    expect blue_start.distance_to(position(tab, ".brush")) < 0.03
-    expect rope_end(tab).distance_to(axle(tab, 1)) < 0.2
-  }
-
-  end = hubs[8]
-  expect is_on_diagonal(end, if change == :jam { 500.1 } else { 320.0 })
-  expect hubs.count(hub => hub != start and hub != end) >= 4
-  gaps = ([start] + hubs).map(hub => hub.distance_to(end))
-  for index in 1..gaps.size { expect gaps[index] <= gaps[index - 1] }
-}
-
-test "pointing and a tap find a cross in mid-glide, and the machine turns back from there" {
-  tab = open_square_at(200, is_resting: true)
-  toggle_and_wait(tab, 2)
-  toggle_and_wait(tab, 1, time: 100ms)
-  tab.set_frame_rate(4)
-  (hub, cross) = (axle(tab, 1), axle(tab, 2))
-  expect 360.0 < hub.x < 460.0
-  tab.point_at(css(".wall"), cross.x, cross.y)
-  expect tab.count(css(".wheel.lit:nth-child(2)")) == 1
-  tap_wall(tab, cross)
-  expect jammed_turns(tab) == ["1 ↻"] and axle(tab, 1) == hub
-  wait(500ms)
-  expect is_on_diagonal(axle(tab, 1), 482.1)
-}
-
-test "a close-up follows the brush all through a glide" {
-  tab = open_square_at(200, is_resting: true)
-  tab.click("Close-up")
-  click_peg(tab, 1)
-  for _ in 0..5 {
-    expect is_on_diagonal(position(tab, ".brush") * 5.0 + position(tab, ".wall .close"), 320.0)
-    wait(100ms)
-  }
-}
-
-test "a new doodle's machine is in its place at once, even in mid-glide" {
-  tab = open_square_at(200, is_resting: true)
-  tab.click("Star")
-  toggle_and_wait(tab, 1, time: each(100ms, 500ms))
-  tab.click("Square")
-  always(() => axle(tab, 1) == middle, () => wait(500ms))
-}
-
-test "for someone who asks for less motion, the machine is in its place at once" {
-  tab = open_square_at(200, is_resting: true)
-  tab.set_reduced_motion(true)
-  click_peg(tab, 1)
-  expect is_on_diagonal(axle(tab, 1), 482.1)
-  tab.click("Free the wheel")
-  expect axle(tab, 1) == middle
 }

@@ -3,6 +3,8 @@ import test_tabs { BrowserTab, css }
 import ../rules/tolerance
 import ../rules/vector { Vector }
 
+// All of the resting square's arms point at the top left corner, so it only moves down the
+// diagonal.
 pub fn is_on_diagonal(point: Vector, at: F64) -> Bool {
   point.x.is_near(at, 0.055) and point.y.is_near(at, 0.055)
 }
@@ -83,3 +85,4 @@ pub fn own_paths(tab: BrowserTab) -> List<Text> {
 
 pub const triangle_path = "M100,100 500,150 250,450Z"
 pub const square_path = "M120,120 520,120 520,520 120,520Z"
+pub const square_middle = Vector(320.0, 320.0)

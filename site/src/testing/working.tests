@@ -1,5 +1,5 @@
 // Helpers that work the page's controls. Wheels are counted from 1, as they are on the page.
-import test_tabs { BrowserTab, css }
+import test_tabs { BrowserTab, css, wait }
 import ../rules/tolerance
 import ../rules/vector { Vector }
 import ./reading { peg }
@@ -10,6 +10,12 @@ pub fn slide_to(tab: BrowserTab, limit: tolerance.Stray) {
 
 // Jams a wheel, or frees it, by its button in the rack.
 pub fn click_peg(tab: BrowserTab, nth: Int) { tab.click(css(peg(nth))) }
+
+// By default, the machine has glided to its place by the time that this returns.
+pub fn click_peg_and_wait(tab: BrowserTab, nth: Int, time: Duration = 500ms) {
+  click_peg(tab, nth)
+  wait(time)
+}
 
 pub fn enter(tab: BrowserTab, field: Str, text: Str) {
   tab.type(field, text)

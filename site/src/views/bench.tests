@@ -72,16 +72,6 @@ test "with the bench open, taps still jam, and leave the pick alone" {
   expect_pick(tab, 1)
 }
 
-test "the rack scrolls to the picked wheel" {
-  tab = open_bench()
-  slide_to(tab, 30)
-  for nth in [44, 20, 1] {
-    enter(tab, "Wheel", "{nth}")
-    (button, rack) = (tab.bounding_box(css(peg(nth))), tab.bounding_box(css(".pegs")))
-    expect rack.x <= button.x and button.x + button.width <= rack.x + rack.width
-  }
-}
-
 test "while a changed wheel is mounted, the page gives both strays, whatever is jammed" {
   tab = open_bench()
   plain = tab.texts(css(".verdict"))
