@@ -1,5 +1,7 @@
 // Helpers that work the page's controls. Wheels are counted from 1, as they are on the page.
 import test_tabs { BrowserTab, css, wait }
+import ../rules/doodle { Doodle }
+import ../rules/link
 import ../rules/tolerance
 import ../rules/vector { Vector }
 import ./reading { peg }
@@ -44,6 +46,20 @@ pub fn tap_wall(tab: BrowserTab, point: Vector) {
   tab.point_at(css(".wall"), point.x, point.y)
   tab.pointer_down()
   tab.pointer_up()
+}
+
+// The ways of going from one doodle to another.
+pub type Move = choose_star | choose_square | paste_link | paste_broken_link | back | reload
+
+pub fn make_move(tab: BrowserTab, move: Move, pasted: Doodle) {
+  match move {
+    :choose_star => tab.click("Star")
+    :choose_square => tab.click("Square")
+    :paste_link => tab.visit("/#{link.encode(pasted)}")
+    :paste_broken_link => tab.visit("/#oops")
+    :back => if tab.address() != "/" { tab.back() }
+    :reload => tab.reload()
+  }
 }
 
 pub const triangle = [(100, 100), (500, 150), (250, 450)]

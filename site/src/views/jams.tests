@@ -5,10 +5,7 @@ import ../rules/presets { Preset }
 import ../rules/shapes { distance_to_line, polygon }
 import ../rules/vector { Vector }
 import ../testing/opening { open_bench, open_fine_cat, open_square_at }
-import ../testing/reading {
-  attribute, axle, degrees, doodle_path, is_circle, jammed_turns, numbers, path, peg, position,
-  square_path,
-}
+import ../testing/reading { attribute, axle, degrees, doodle_path, is_circle, jammed_turns, numbers, path, peg, position, square_path }
 import ../testing/working { click_peg, draw, enter, slide_to, tap_wall, tinker, triangle }
 
 with test_tabs
