@@ -30,10 +30,14 @@ test "the brush comes home without a jump" {
   expect brush(hub, pair, lap - 1).distance_to(brush(hub, pair, 0)) < 0.01
 }
 
-type Speed = Int where -256 <= it <= 256
+type FittedTurns = Int where -256 <= it <= 256
 
 // The claims share `arm` with the code, so this works it out another way.
-test "an arm points where a steady spin would have taken it" (turns: Speed, tick: Tick, start: u8) {
+test "an arm points where a steady spin would have taken it" (
+  turns: FittedTurns,
+  tick: Tick,
+  start: u8,
+) {
   phase = F64(start) / 40.0 - pi
   angle = phase + 2.0 * pi * F64(turns) * F64(tick) / F64(lap)
   arm = Wheel { turns, radius: 7.0, phase }.arm(tick)

@@ -26,7 +26,7 @@ test "a jam lasts while its wheel stays on, and no longer" {
   expect rig.jams == [some(7), none, none]
 }
 
-type Step = tap(u8, Tick) | slide(u8) | more | fewer | tinker(u8, Change)
+type Act = tap(u8, Tick) | slide(u8) | more | fewer | tinker(u8, Change)
 
 fn tinker(edit rig: Machine, index: Size, made: Change) {
   var next = rig.changes
@@ -34,10 +34,10 @@ fn tinker(edit rig: Machine, index: Size, made: Change) {
   rig.set_changes(next)
 }
 
-fn machine_after(steps: [Step]) -> Machine {
+fn machine_after(acts: [Act]) -> Machine {
   var rig = three_wheels()
-  for step in steps {
-    match step {
+  for act in acts {
+    match act {
       :tap(index, tick) => rig.toggle(index % rig.count(), tick)
       :slide(stop) => rig.set_tolerance(tolerance.stops[stop % tolerance.stops.size])
       :more => if rig.tolerance_for_more() is some(limit) { rig.set_tolerance(limit) }
@@ -59,10 +59,10 @@ fn model_arm(own: Wheel, made: Change, tick: Tick) -> Vector {
 }
 
 test "whatever is changed or jammed, each arm reaches the next axle, and the last reaches the brush" (
-  steps: List<Step>,
+  acts: List<Act>,
   tick: Tick,
 ) {
-  rig = machine_after(steps)
+  rig = machine_after(acts)
   pose = rig.pose(tick)
   joints = pose.axles + [pose.brush]
   for index, jam in rig.jams {
@@ -72,9 +72,9 @@ test "whatever is changed or jammed, each arm reaches the next axle, and the las
 }
 
 test "putting back and freeing every wheel restores the picture, whatever came before" (
-  steps: List<Step>,
+  acts: List<Act>,
 ) {
-  var rig = machine_after(steps)
+  var rig = machine_after(acts)
   rig.set_changes(change.no_changes())
   for index in 0..rig.count() {
     if rig.is_jammed(index) { rig.toggle(index, 0) }
@@ -102,8 +102,8 @@ test "a wheel that's taken off keeps its changes" {
   expect rig.wheels()[2].radius == 50.0
 }
 
-test "the tinkered stray is the worst along the line that has no jams" (steps: List<Step>) {
-  var rig = machine_after(steps)
+test "the tinkered stray is the worst along the line that has no jams" (acts: List<Act>) {
+  var rig = machine_after(acts)
   rig.free_all()
   reported = F64(rig.stray_of(rig.picture()))
   exact = worst_miss(square().corners, rig.picture()) / 400.0 * 10_000.0

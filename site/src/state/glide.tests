@@ -1,19 +1,21 @@
 import test_tabs { css, wait }
 import ../rules/vector { Vector }
 import ../testing/opening { open_square_at }
-import ../testing/reading { axle, is_on_diagonal, jammed_turns, path, position, rope_end, square_middle }
+import ../testing/reading {
+  axle, is_on_diagonal, jammed_turns, path, position, rope_end, square_middle,
+}
 import ../testing/working { click_peg, click_peg_and_wait, slide_to, tap_wall }
 
 with test_tabs
 
-type Change = jam | free | free_all | slide
+type Cause = jam | free | free_all | slide
 
 test "after any change in the jams, the machine glides as one piece for under half a second" {
   tab = open_square_at(200, is_resting: true)
   click_peg_and_wait(tab, 2)
   start = axle(tab, 1)
-  change = each(Change.all)
-  match change {
+  cause = each(Cause.all)
+  match cause {
     :jam => click_peg(tab, 1)
     :free => click_peg(tab, 2)
     :free_all => tab.click("Free the wheel")
@@ -30,7 +32,7 @@ test "after any change in the jams, the machine glides as one piece for under ha
   }
 
   end = hubs[8]
-  expect is_on_diagonal(end, if change == :jam { 500.1 } else { 320.0 })
+  expect is_on_diagonal(end, if cause == :jam { 500.1 } else { 320.0 })
   expect hubs.count(hub => hub != start and hub != end) >= 4
   gaps = ([start] + hubs).map(hub => hub.distance_to(end))
   for index in 1..gaps.size { expect gaps[index] <= gaps[index - 1] }
