@@ -1,7 +1,9 @@
 import test_tabs { BrowserTab, css, wait }
 import ../rules/vector { Vector }
 import ../testing/opening { open_bench }
-import ../testing/reading { attribute, axle, is_circle, is_on_diagonal, jammed, path, peg, position, radius }
+import ../testing/reading {
+  attribute, axle, is_circle, is_on_diagonal, jammed, path, peg, position, radius,
+}
 import ../testing/working { click_peg, enter, slide_to, tap_wall, tinker }
 
 with test_tabs

@@ -11,11 +11,10 @@ section.bench {
 }
 
 .bench p { font-size: 0.8rem }
-button, input { height: 1.9rem; min-height: 0 }
-.entry { width: 3.6rem; padding: 0 0.3rem; text-align: center; font-variant-numeric: tabular-nums }
+button, input, .bench :global(.entry) { height: 1.9rem; min-height: 0 }
 .picker, .pick { display: flex; align-items: center; justify-content: space-between; gap: 0.3rem; white-space: nowrap }
 .pick { font-weight: 600; color: var(--pick) }
-.pick .entry { width: 2.8rem }
+.pick :global(.entry) { width: 2.8rem }
 .setting { display: grid; grid-template-columns: 2.4rem minmax(0, 1fr) auto 3.2rem; align-items: center; gap: 0.4rem }
 .segmented { justify-self: start; margin-inline-start: 2.8rem }
 .segmented button { height: 1.6rem; font-size: 0.8rem }

@@ -1,9 +1,9 @@
 // The controls for picking a wheel and changing it.
-import browser
 import icons { Icon }
 import ../rules/change { Dial }
 import ../state/studio
 import ../state/tinkering
+import ./entry { Entry }
 
 live on_bench = studio.free_wheels[studio.picked]
 
@@ -165,59 +165,4 @@ view Direction() {
       "Counterclockwise"
     </button>
   </div>
-}
-
-// What's typed counts only at Enter or on leaving, or else a refused 31 would first have set 3.
-view Entry(label: Str, shown: Text, on.enter: Int?, on.up, on.down) {
-  var text = shown
-
-  // An unfinished entry mustn't pass to another wheel, even one with the same value.
-  task start_over {
-    restart on shown, studio.picked, studio.drawn
-
-    @text = shown
-  }
-
-  task count_before_next_press {
-    run while @text != shown
-
-    leave_field_at_press()
-  }
-
-  fn finish() {
-    on.enter(@text.trim().to_int())
-    @text = shown
-  }
-
-  <input
-    class="entry"
-    inputmode="numeric"
-    autocomplete="off"
-    aria-label={label}
-    value={edit @text}
-    on.change={finish()}
-    on.keydown.up.prevent={on.up()}
-    on.keydown.down.prevent={on.down()}
-  />
-}
-
-// Left to itself, the browser lets a slider or a finger act before the field is left. These
-// listeners come before any control's own, and last as long as the task that adds them.
-fn leave_field_at_press() {
-  document.on_pointerdown(
-    press => if pressed(press, "button, .entry") is none { document.active_element?.blur() },
-    capture: true,
-  )
-
-  // A button takes the focus only at its click, since the entry may scroll the rack or move the
-  // gallery, and so take the button from under the press.
-  document.on_mousedown(press => if pressed(press, "button") is not none {
-    press.prevent_default()
-  })
-
-  document.on_click(click => pressed(click, "button")?.focus(prevent_scroll: true), capture: true)
-}
-
-fn pressed(event: Event, selector: Str) -> browser.Element? {
-  event.target?.as<browser.Element>()?.closest(selector)
 }
