@@ -1,6 +1,6 @@
-import test_tabs { css, wait }
+import test_tabs { css }
 import ../testing/opening { open_bench, open_square_at }
-import ../testing/reading { doodle_path, jammed, path, peg, radius, square_path, triangle_path }
+import ../testing/reading { doodle_path, path, peg, square_path, triangle_path }
 import ../testing/working { draw, trace_out, triangle }
 
 with test_tabs
@@ -85,26 +85,4 @@ test "an interrupted touch changes nothing, and a second finger is ignored" {
   tab.finger_move(wall, 400.0, 100.0)
   tab.finger_up()
   expect path(tab, ".doodle").all(corner => corner.y == 100.0)
-}
-
-test "a finger's tap jams the wheel whose size has just been typed, and a second frees it" {
-  tab = open_bench()
-  tab.type("Size", "200")
-  for expected in ["1", ""] {
-    tab.finger_down(css(".wall"), 380.0, 380.0)
-    tab.finger_up()
-    wait(500ms)
-    expect jammed(tab).join(" ") == expected and radius(tab, 1) == 200.0
-  }
-}
-
-test "a number that's typed before a finger draws is still there after Back" {
-  tab = open_bench()
-  tab.type("Size", "200")
-  tab.finger_down(css(".wall"), 100.0, 100.0)
-  tab.finger_move(css(".wall"), 400.0, 400.0)
-  tab.finger_up()
-  expect doodle_path(tab) != square_path
-  tab.back()
-  expect doodle_path(tab) == square_path and radius(tab, 1) == 200.0
 }

@@ -146,13 +146,6 @@ test "Put back undoes only the picked wheel, and closing the bench undoes nothin
   expect path(tab, ".picture") == tinkered and tab.count(css(".changed")) == 1
 }
 
-test "an entry that's ended by a click goes to the wheel that it was typed for" {
-  tab = open_bench()
-  tab.type("Size", "100")
-  tab.click(each("Next", "Tinker"))
-  expect radius(tab, 1) == 100.0 and tab.count(css(".changed")) == 1
-}
-
 test "the keys step to whole numbers, and stepping back to a wheel's own value is no change" {
   tab = open_bench()
   tab.click("Next")

@@ -62,6 +62,13 @@ pub fn position(tab: BrowserTab, selector: Str) -> Vector {
   Vector(found[0], found[1])
 }
 
+// The bench, the rack and the wall all show the same pick.
+pub fn expect_pick(tab: BrowserTab, nth: Int) {
+  expect tab.value("Wheel") == "{nth}"
+    and tab.texts(css(".pegs [aria-current] .place")) == ["{nth}"]
+  expect position(tab, ".halo") == axle(tab, nth)
+}
+
 pub fn rope_end(tab: BrowserTab) -> Vector {
   angle = numbers(attribute(tab, ".rope", "transform"))[2].to_radians()
   length = numbers(attribute(tab, ".pulley[cx]", "cx"))[0]
