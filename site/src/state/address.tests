@@ -3,7 +3,10 @@ import test_tabs { BrowserTab, css, open_tab }
 import ../rules/link
 import ../rules/shapes { bare_link, polygon, shuttle_link, with_checksum }
 import ../testing/opening { open_bench, open_square_at }
-import ../testing/reading { chosen_doodle, doodle_path, is_on_diagonal, jammed, own_paths, path, position, radius, square_path, triangle_path }
+import ../testing/reading {
+  chosen_doodle, doodle_path, is_on_diagonal, jammed, own_paths, path, position, radius,
+  square_path, triangle_path,
+}
 import ../testing/working { Move, click_peg, draw, make_move, slide_to, tinker, triangle }
 
 with test_tabs

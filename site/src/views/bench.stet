@@ -4,6 +4,7 @@ import ../rules/change { Dial }
 import ../state/studio
 import ../state/tinkering
 import ./entry { Entry }
+import ./keys
 
 live on_bench = studio.free_wheels[studio.picked]
 
@@ -108,9 +109,11 @@ view Picker(edit refusal: Text) {
 
 view Setting(dial: Dial, edit refusal: Text) {
   live shown = dial.reading(@on_bench)
+  live below = dial.below(@shown)
+  live above = dial.above(@shown)
 
   // A wheel's own value may be between the slider's stops, or past its ends.
-  live nearest_stop: Int = @shown.round().to_int_clamped(dial.lowest, dial.highest)
+  live thumb: Int = @shown.round().to_int_clamped(dial.lowest, dial.highest)
 
   fn enter(typed: Int?) {
     is_taken = typed is some(number) and tinkering.set_dial(dial, number)
@@ -121,18 +124,6 @@ view Setting(dial: Dial, edit refusal: Text) {
     if next is not none { enter(next) }
   }
 
-  // The slider's own keys would set off from the nearest stop, and so could skip it.
-  fn step_by_key(event: KeyEvent) {
-    if event.alt or event.ctrl or event.meta { return }
-    match event.key {
-      "ArrowUp" | "ArrowRight" => step_to(dial.above(@shown))
-      "ArrowDown" | "ArrowLeft" => step_to(dial.below(@shown))
-      else => return
-    }
-
-    event.prevent_default()
-  }
-
   <div class="setting">
     {dial.label}
     <input
@@ -141,16 +132,16 @@ view Setting(dial: Dial, edit refusal: Text) {
       aria-valuetext="{@shown} {dial.unit}"
       min={dial.lowest}
       max={dial.highest}
-      value={@nearest_stop}
+      value={@thumb}
       on.input={enter(value)}
-      on.keydown={step_by_key(event)}
+      on.keydown={step_to(keys.step_slider(event, @below, @above))}
     />
     <Entry
       label={dial.label}
       shown="{@shown}"
       on.enter={enter(value)}
-      on.up={step_to(dial.above(@shown))}
-      on.down={step_to(dial.below(@shown))}
+      on.up={step_to(@above)}
+      on.down={step_to(@below)}
     />
     <span class="muted">{dial.unit}</span>
   </div>

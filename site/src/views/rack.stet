@@ -5,6 +5,7 @@ import widgets/list_keys
 import ../state/studio
 import ../state/tinkering
 import ../state/walk
+import ./keys
 import ./svg
 import ./wheels { Cartwheel }
 import ./words
@@ -27,8 +28,7 @@ pub view Rack() {
   }
 
   fn move_focus(event: KeyEvent) {
-    // These are the browser's shortcuts, such as Back.
-    if event.alt or event.ctrl or event.meta { return }
+    if keys.is_for_browser(event) { return }
     move = list_keys.move_for(event.key, :row) else return
     next = list_keys.item_after(move, @tab_stop, studio.wheels.size, :stop, _ => true) else return
     event.prevent_default()

@@ -2,24 +2,16 @@
 import ../rules/tolerance { percent, stops }
 import ../state/studio
 import ./chart { Chart }
+import ./keys
 
 pub view Tuner() {
   live limit = studio.rig.tolerance
   live count = studio.rig.count()
-  live stop: Int = tolerance.nearest_stop(@limit)
+  live thumb: Int = tolerance.nearest_stop(@limit)
 
-  // The slider's own keys would set off from the nearest stop, and so could skip it.
   fn step_by_key(event: KeyEvent) {
-    if event.alt or event.ctrl or event.meta { return }
-    match event.key {
-      "ArrowUp" | "ArrowRight" => move_to(tolerance.tighter_stop(@limit))
-      "ArrowDown" | "ArrowLeft" => move_to(tolerance.looser_stop(@limit))
-      "Home" => move_to(tolerance.loosest)
-      "End" => move_to(tolerance.tightest)
-      else => return
-    }
-
-    event.prevent_default()
+    (looser, tighter) = (tolerance.looser_stop(@limit), tolerance.tighter_stop(@limit))
+    move_to(keys.step_slider(event, looser, tighter, ends: (tolerance.loosest, tolerance.tightest)))
   }
 
   <section class="tuner">
@@ -38,7 +30,7 @@ pub view Tuner() {
         aria-valuetext={percent(@limit)}
         min="0"
         max={stops.size - 1}
-        value={@stop}
+        value={@thumb}
         on.input={studio.set_tolerance(stops[value])}
         on.keydown={step_by_key(event)}
       />

@@ -3,7 +3,10 @@ import ../rules/link
 import ../rules/shapes { bow_tie, with_checksum, zigzag }
 import ../rules/vector { Vector }
 import ../testing/opening { open_bench, open_on_screen, open_square_at }
-import ../testing/reading { attribute, chosen_doodle, count_and_tolerance, is_circle, is_on_diagonal, jammed, numbers, path, position, thumb }
+import ../testing/reading {
+  attribute, chosen_doodle, count_and_tolerance, is_circle, is_on_diagonal, jammed, numbers, path,
+  position, thumb,
+}
 import ../testing/working { click_peg, slide_to, tinker }
 
 with test_tabs
