@@ -62,7 +62,7 @@ test "the paint comes within the tolerance of the tips of the fish's fins" {
 }
 
 test "if all of the wheels together miss the tolerance, the page says so" {
-  tab = open_tab("/#{link.encode(zigzag())}")
+  tab = open_tab("/#{link.encode_doodle(zigzag())}")
   expect tab.texts(css(".count, .verdict")) == [
     "511 wheels",
     "The brush strays by 3.33% of the doodle’s size. That misses the tolerance, but there are no more wheels to add.",

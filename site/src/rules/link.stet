@@ -1,20 +1,45 @@
-// A doodle as it's written after the # of an address. That's a preset's name, or else a checksum, a
-// dot, and base64 of two bytes for each coordinate.
+// The text that follows the # of an address.
 //
-// A tinkered doodle has a checksum of the rest, the tolerance, the changes and its plain link, with
-// dots between them. The plain link goes last, so that no cut leaves just that.
+// A plain link holds only a doodle. It's a preset's name, or else a checksum, a dot, and base64 of
+// two bytes for each coordinate.
+//
+// A tinkered link has a checksum of the rest, the tolerance, the changes and the doodle's plain
+// link, with dots between them. The plain link goes last, so that no cut leaves just that.
 import codec
 import crc
 import ./change { Change, Changes, Degrees, Points, Speed }
 import ./doodle { Doodle }
-import ./fit { Fit }
-import ./machine { Machine }
+import ./fit
 import ./presets { Preset }
+import ./shared { Shared, Tinkering }
 import ./stroke { most_points }
-import ./tolerance { Stray, loosest, tightest }
+import ./tolerance { Stray }
 import ./vector { Vector }
 
-pub fn encode(drawn: Doodle) -> Text {
+pub type Refusal = unreadable | too_long
+
+// These two write and read either kind of link, as the address needs.
+pub fn encode_shared(held: Shared) -> Text {
+  plain = encode_doodle(held.drawn)
+  tinkering = held.tinkering else return plain
+  add_checksum("{tinkering.tolerance}.{changes_text(tinkering.changes)}.{plain}")
+}
+
+pub fn decode_shared(text: Str) -> Shared fails Refusal {
+  is_plain = text.bytes.count(byte => byte == '.') <= 1
+  if is_plain {
+    return Shared { drawn: decode_doodle(text), tinkering: none }
+  }
+
+  body = checked_body(text) else fail Refusal.unreadable
+  (tinkering, plain) = tinkering_in(body) else fail Refusal.unreadable
+  drawn = decode_doodle(plain)
+  if not fit.mounts_a_wheel(drawn, tinkering.tolerance) { fail Refusal.unreadable }
+  Shared { drawn, tinkering }
+}
+
+// These two write and read plain links alone, as the gallery needs.
+pub fn encode_doodle(drawn: Doodle) -> Text {
   if Preset.all.first_where(it => it.doodle() == drawn) is some(preset) { return preset.name }
 
   var bytes = List<u8>()
@@ -24,12 +49,23 @@ pub fn encode(drawn: Doodle) -> Text {
     }
   }
 
-  // The checksum goes first, so that a link that's cut short still has it.
-  body = codec.base64_url(bytes)
-  "{checksum(body)}.{body}"
+  add_checksum(codec.base64_url(bytes))
+}
+
+pub fn decode_doodle(text: Str) -> Doodle fails Refusal {
+  if text.is_empty() { return Preset.cat.doodle() }
+  if Preset.from_name(text) is some(preset) { return preset.doodle() }
+
+  body = checked_body(text) else fail Refusal.unreadable
+  corners = corners_in(body) else fail Refusal.unreadable
+  if doodle.is_too_small(corners) { fail Refusal.unreadable }
+  Doodle.of(corners) else fail Refusal.too_long
 }
 
 fn checksum(body: Str) -> Text { crc.crc32(0, body).hex(8) }
+
+// The checksum goes first, so that a link that's cut short still has it.
+fn add_checksum(body: Str) -> Text { "{checksum(body)}.{body}" }
 
 // Links that were shared before there were checksums have none, and still open.
 fn checked_body(text: Str) -> Str? {
@@ -37,19 +73,8 @@ fn checked_body(text: Str) -> Str? {
   if sum == checksum(body) { body } else { none }
 }
 
-pub type Refusal = unreadable | too_long
-
-pub fn decode(text: Str) -> Doodle fails Refusal {
-  if text.is_empty() { return Preset.cat.doodle() }
-  if Preset.from_name(text) is some(preset) { return preset.doodle() }
-
-  corners = corners_in(text) else fail Refusal.unreadable
-  if doodle.is_too_small(corners) { fail Refusal.unreadable }
-  Doodle.of(corners) else fail Refusal.too_long
-}
-
-fn corners_in(text: Str) -> List<Vector>? {
-  bytes = try codec.from_base64(try checked_body(text))
+fn corners_in(body: Str) -> List<Vector>? {
+  bytes = try codec.from_base64(body)
   if bytes.size > 4 * most_points { return none }
   var corners = List<Vector>()
   for at in 0..bytes.size by 4 {
@@ -59,63 +84,11 @@ fn corners_in(text: Str) -> List<Vector>? {
   corners
 }
 
-pub data Tinkering { tolerance: Stray, changes: Changes }
-
-// All that an address holds. It has no tinkering unless a wheel is changed.
-pub data Shared { drawn: Doodle, tinkering: Tinkering? }
-
-pub fn Shared.of(drawn: Doodle, rig: Machine) -> Shared {
-  claim (result.tinkering is none) == rig.is_as_built()
-
-  if rig.is_as_built() { return Shared { drawn, tinkering: none } }
-  Shared { drawn, tinkering: Tinkering { tolerance: rig.tolerance, changes: rig.changes } }
-}
-
-// A plain link opens at the present tolerance, brought within the slider's ends.
-pub fn Shared.machine(self, slider: Stray) -> Machine {
-  claim result.is_free()
-  claim if @tinkering is none {
-    result.is_as_built() and result.tolerance == max(tightest, min(slider, loosest))
-  }
-
-  var rig = Machine(Fit(@drawn), @tinkering?.tolerance else tolerance.within_ends(slider))
-  if @tinkering is some(tinkering) { rig.set_changes(tinkering.changes) }
-  rig
-}
-
-// What a tinkered link holds is enough to get the very same machine and picture, with no jams. This
-// is for the prover, and the page never runs it.
-pub fn opening_restores(drawn: Doodle, rig: Machine, slider: Stray) -> ProofOnly<Bool> {
-  proved require identical(rig.fit, Fit(drawn)) and not rig.is_as_built()
-
-  claim result
-
-  var freed = copy rig
-  freed.free_all()
-  opened = Shared.of(drawn, rig).machine(slider)
-  (earlier, later) = (freed.picture(), opened.picture())
-  is_taken = fit.mounts_a_wheel(drawn, rig.tolerance)
-  proof_only(is_taken and identical(opened, freed) and identical(later, earlier))
-}
-
-pub fn Shared.encode(self) -> Text {
-  tinkering = @tinkering else return encode(@drawn)
-  body = "{tinkering.tolerance}.{changes_text(tinkering.changes)}.{encode(@drawn)}"
-  "{checksum(body)}.{body}"
-}
-
-pub fn Shared.decode(text: Str) -> Shared fails Refusal {
-  body = checked_body(text) else fail Refusal.unreadable
-  (limit, some(rest)) = body.cut('.') else return Shared { drawn: decode(text), tinkering: none }
-  (changes, some(plain)) = rest.cut('.') else fail Refusal.unreadable
-  tinkering = Tinkering {
-    tolerance: tolerance_in(limit) else fail Refusal.unreadable,
-    changes: changes_in(changes) else fail Refusal.unreadable,
-  }
-
-  drawn = decode(plain)
-  if not fit.mounts_a_wheel(drawn, tinkering.tolerance) { fail Refusal.unreadable }
-  Shared { drawn, tinkering }
+// Returns the plain link that follows the tinkering, too.
+fn tinkering_in(body: Str) -> (Tinkering, Str)? {
+  (limit, some(rest)) = body.cut('.') else return none
+  (changes, some(plain)) = rest.cut('.') else return none
+  (Tinkering { tolerance: try tolerance_in(limit), changes: try changes_in(changes) }, plain)
 }
 
 fn tolerance_in(text: Str) -> Stray? {

@@ -4,7 +4,7 @@ import browser
 import router
 import widgets/toasts
 import ../rules/doodle { Doodle }
-import ../rules/link { Shared }
+import ../rules/link
 import ../rules/presets
 import ../rules/tolerance
 import ./shelf
@@ -15,7 +15,7 @@ pub var has_shown_own = false
 
 pub fn go_to(drawn: Doodle) {
   if drawn != studio.drawn or not studio.rig.is_as_built() {
-    router.step("#{link.encode(drawn)}")
+    router.step("#{link.encode_doodle(drawn)}")
     return
   }
 
@@ -27,12 +27,12 @@ pub fn go_to(drawn: Doodle) {
 }
 
 // This adds no step to Back.
-pub fn match_wall() { router.replace("#{studio.to_share().encode()}") }
+pub fn match_wall() { router.replace("#{link.encode_shared(studio.to_share())}") }
 
 task follow_address {
   restart on router.fragment()
 
-  opened = Shared.decode(router.fragment()) catch refusal {
+  opened = link.decode_shared(router.fragment()) catch refusal {
     toasts.show(words_for(refusal), kind: :warning)
     match_wall()
     return

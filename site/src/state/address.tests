@@ -101,7 +101,7 @@ test "however you move about, the address holds the doodle that's on the wall" {
   for move in Move.all.flat_map(first => Move.all.flat_map(second => [first, second])) {
     make_move(tab, move, polygon(triangle))
     address = tab.address()
-    expect link.decode(address.cut('#').1 else "").corners == path(tab, ".doodle")
+    expect link.decode_doodle(address.cut('#').1 else "").corners == path(tab, ".doodle")
   }
 }
 
@@ -161,7 +161,7 @@ test "a tinkered link that's cut short leaves the wall, its jams and its address
 
 test "a link whose tolerance would mount no wheel leaves the wall and the gallery as they were" {
   tab = open_square_at(500)
-  tab.visit("/#{with_checksum("9000.2-100---.{link.encode(polygon(triangle))}")}")
+  tab.visit("/#{with_checksum("9000.2-100---.{link.encode_doodle(polygon(triangle))}")}")
   expect tab.is_visible(unreadable) and tab.address() == "/#square"
   expect doodle_path(tab) == square_path and own_paths(tab).is_empty()
 }

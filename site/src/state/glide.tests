@@ -1,7 +1,9 @@
 import test_tabs { css, wait }
 import ../rules/vector { Vector }
 import ../testing/opening { open_square_at }
-import ../testing/reading { axle, is_on_diagonal, jammed_turns, path, position, rope_end, square_middle }
+import ../testing/reading {
+  axle, is_on_diagonal, jammed_turns, path, position, rope_end, square_middle,
+}
 import ../testing/working { click_peg, click_peg_and_wait, slide_to, tap_wall }
 
 with test_tabs

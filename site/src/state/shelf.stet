@@ -27,7 +27,7 @@ pub fn keep(drawn: Doodle) {
 
   // It's the newest even if the clock has been put back.
   kept_at = max(Clock.now(), (earlier.last()?.kept_at else Moment.epoch()) + 1ms)
-  name = prefix + link.encode(drawn)
+  name = prefix + link.encode_doodle(drawn)
   @unsaved.retain(entry => entry.name != name and @own.doodles.has(entry.drawn))
   if not Storage.set(:local, name, "{kept_at}") {
     @unsaved.push(Entry { name, drawn, kept_at })
@@ -57,7 +57,7 @@ fn entries() -> List<Entry> {
 
 fn stored_entry(name: Str) -> Entry? {
   kept_at = try time.parse(try Storage.get(:local, name))
-  drawn = link.decode(name[prefix.size..]) catch _ { return none }
+  drawn = link.decode_doodle(name[prefix.size..]) catch _ { return none }
   Entry { name, drawn, kept_at }
 }
 

@@ -7,7 +7,7 @@ with test_tabs
 
 // Each number has a triangle of its own.
 fn corners(number: Int) -> List<(Int, Int)> { [(100, 100), (500, 150), (50 * number, 450)] }
-fn link_to(number: Int) -> Text { link.encode(polygon(corners(number))) }
+fn link_to(number: Int) -> Text { link.encode_doodle(polygon(corners(number))) }
 fn paths(numbers: [Int]) -> List<Text> { numbers.map(it => "M100,100 500,150 {50 * it},450Z") }
 
 fn open_links(tab: BrowserTab, numbers: [Int]) {

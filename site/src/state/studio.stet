@@ -5,9 +5,9 @@
 import ../rules/bulges { Loss }
 import ../rules/change { Changes }
 import ../rules/fit { Fit }
-import ../rules/link { Shared }
 import ../rules/machine { Machine }
 import ../rules/presets { Preset }
+import ../rules/shared { Shared }
 import ../rules/tolerance { Stray }
 import ./address
 import ./glide

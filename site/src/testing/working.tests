@@ -55,7 +55,7 @@ pub fn make_move(tab: BrowserTab, move: Move, pasted: Doodle) {
   match move {
     :choose_star => tab.click("Star")
     :choose_square => tab.click("Square")
-    :paste_link => tab.visit("/#{link.encode(pasted)}")
+    :paste_link => tab.visit("/#{link.encode_doodle(pasted)}")
     :paste_broken_link => tab.visit("/#oops")
     :back => if tab.address() != "/" { tab.back() }
     :reload => tab.reload()

@@ -63,7 +63,7 @@ test "however two tabs move about, both offer the six newest doodles that either
 }
 
 test "the gallery keeps a tinkered link's plain doodle, and choosing or drawing that starts afresh" {
-  plain = link.encode(polygon(triangle))
+  plain = link.encode_doodle(polygon(triangle))
   tab = open_tab("/#{with_checksum("500.2-100---.{plain}")}")
   expect own_paths(tab) == [triangle_path] and tab.stored_keys(:local) == ["doodle/{plain}"]
   if each(true, false) { tab.click("Yours 1") } else { draw(tab, triangle) }
@@ -73,7 +73,7 @@ test "the gallery keeps a tinkered link's plain doodle, and choosing or drawing 
 }
 
 test "tinkering doesn't bring back a forgotten doodle" {
-  tab = open_tab("/#{link.encode(polygon(triangle))}")
+  tab = open_tab("/#{link.encode_doodle(polygon(triangle))}")
   for label in ["Rest", "Forget mine", "Forget", "Tinker"] { tab.click(label) }
   enter(tab, "Size", "100")
   tab.click("Put back")
@@ -82,7 +82,7 @@ test "tinkering doesn't bring back a forgotten doodle" {
 
 // The triangle is on the wall at this tolerance, with wheel 1 jammed.
 fn open_triangle(limit: Int, is_changed: Bool, browser: Str = "tab") -> BrowserTab {
-  body = "{limit}.2-100---.{link.encode(polygon(triangle))}"
+  body = "{limit}.2-100---.{link.encode_doodle(polygon(triangle))}"
   tab = open_tab("/#{with_checksum(body)}", browser: browser)
   for label in ["Rest", "Tinker"] { tab.click(label) }
   if not is_changed { tab.click("Put all back") }

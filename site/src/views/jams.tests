@@ -5,7 +5,10 @@ import ../rules/presets { Preset }
 import ../rules/shapes { distance_to_line, polygon }
 import ../rules/vector { Vector }
 import ../testing/opening { open_bench, open_fine_cat, open_square_at }
-import ../testing/reading { attribute, axle, degrees, doodle_path, is_circle, jammed_turns, numbers, path, peg, position, square_path }
+import ../testing/reading {
+  attribute, axle, degrees, doodle_path, is_circle, jammed_turns, numbers, path, peg, position,
+  square_path,
+}
 import ../testing/working { click_peg, draw, enter, slide_to, tap_wall, tinker, triangle }
 
 with test_tabs
@@ -260,7 +263,7 @@ fn expect_gold_uncut(tab: BrowserTab) {
 }
 
 test "a close-up shows the gold that's past the wall's edge" {
-  tab = open_tab("/#{link.encode(polygon([(0, 0), (640, 0), (640, 640), (0, 640)]))}")
+  tab = open_tab("/#{link.encode_doodle(polygon([(0, 0), (640, 0), (640, 640), (0, 640)]))}")
   slide_to(tab, 1400)
   click_peg(tab, 1)
   tab.click("Close-up")
@@ -269,7 +272,7 @@ test "a close-up shows the gold that's past the wall's edge" {
 
 test "no gold is cut off, whichever corner a doodle fills and however rough its picture is" {
   (x, y) = (each(0, 640), each(0, 640))
-  tab = open_tab("/#{link.encode(polygon([(x, y), (640 - x, y), (x, 640 - y)]))}")
+  tab = open_tab("/#{link.encode_doodle(polygon([(x, y), (640 - x, y), (x, 640 - y)]))}")
   click_peg(tab, 1)
   for limit in [4000, 2000, 1000, 500, 200] {
     slide_to(tab, limit)

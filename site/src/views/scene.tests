@@ -3,7 +3,9 @@ import test_tabs { css, open_tab, wait }
 import ../rules/shapes { distance_to_line, points }
 import ../rules/vector { Vector }
 import ../testing/opening { open_on_screen, open_square_at }
-import ../testing/reading { attribute, chosen_doodle, degrees, numbers, own_paths, path, position, rope_end }
+import ../testing/reading {
+  attribute, chosen_doodle, degrees, numbers, own_paths, path, position, rope_end,
+}
 import ../testing/working { triangle }
 
 with test_tabs

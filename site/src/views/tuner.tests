@@ -191,9 +191,13 @@ test "the buttons pass over the cat's 17 wheels, which stray more than 16" {
 
 test "a button with nowhere to go is off, and does nothing" {
   (address, label, shown): (Text, Text, Text) = each(
-    ("/#{link.encode(zigzag())}", "More", "511 wheels at 2%"),
+    ("/#{link.encode_doodle(zigzag())}", "More", "511 wheels at 2%"),
     (tinkered_square(9), "More", "90 wheels at 0.09%"),
-    ("/#{with_checksum("5039.2-100---.{link.encode(bow_tie())}")}", "Fewer", "2 wheels at 50.39%"),
+    (
+      "/#{with_checksum("5039.2-100---.{link.encode_doodle(bow_tie())}")}",
+      "Fewer",
+      "2 wheels at 50.39%",
+    ),
   )
   tab = open_tab(address)
   expect tab.is_disabled(label)
