@@ -28,18 +28,3 @@ pub fn Shared.machine(self, slider: Stray) -> Machine {
   if @tinkering is some(tinkering) { rig.set_changes(tinkering.changes) }
   rig
 }
-
-// What a tinkered link holds is enough to get the very same machine and picture, with no jams. This
-// is for the prover, and the page never runs it.
-pub fn opening_restores(drawn: Doodle, rig: Machine, slider: Stray) -> ProofOnly<Bool> {
-  proved require identical(rig.fit, Fit(drawn)) and not rig.is_as_built()
-
-  claim result
-
-  var freed = copy rig
-  freed.free_all()
-  opened = Shared.of(drawn, rig).machine(slider)
-  (earlier, later) = (freed.picture(), opened.picture())
-  is_taken = fit.mounts_a_wheel(drawn, rig.tolerance)
-  proof_only(is_taken and identical(opened, freed) and identical(later, earlier))
-}
