@@ -100,7 +100,8 @@ pub fn Machine.wheels(self) -> List<Wheel> {
   })
 }
 
-fn Machine.turning(self) -> List<Wheel> {
+// The mounted wheels that aren't jammed.
+pub fn Machine.turning(self) -> List<Wheel> {
   claim identical(result, @wheels().filter(it => it.turns != 0))
   claim if @is_free() { identical(result, @wheels()) }
 
@@ -149,32 +150,6 @@ pub fn Machine.stray_of(self, line: [Vector]) -> Stray {
   }
 
   fit.worst_stray(@fit.target, line)
-}
-
-// Where each mounted wheel's axle is at some moment, and where the brush is.
-pub data Pose { axles: List<Vector>, brush: Vector }
-
-pub fn Pose.moved_by(self, step: Vector) -> Pose {
-  Pose { axles: @axles.map(axle => axle + step), brush: @brush + step }
-}
-
-pub fn Machine.pose(self, tick: Tick) -> Pose {
-  claim identical(result.brush, chain.end_of_chain(@fit.target.hub, @turning(), tick))
-  claim if @is_free() {
-    identical(result.brush, chain.end_of_chain(@hub(), @wheels(), tick))
-  }
-
-  claim result.axles.size == @jams.size
-  claim every index, axle in result.axles {
-    identical(axle, chain.end_of_chain(@hub(), @wheels()[..index], tick))
-  }
-
-  var axles = chain.axles(@hub(), @wheels(), tick)
-  axles.truncate(@count())
-
-  // The stuck arms and the sitting back cancel out. Leaving out both keeps rounding from taking the
-  // brush off the picture.
-  Pose { axles, brush: chain.brush(@fit.target.hub, @turning(), tick) }
 }
 
 // A wheel that stays on keeps its jam. One that's taken off loses it, so no jam is ever hidden.

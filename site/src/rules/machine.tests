@@ -1,5 +1,6 @@
 import math { pi }
 import ./change { Change }
+import ./pose { Pose }
 import ./presets { Preset }
 import ./shapes { bow_tie, scribble, square, worst_miss, zigzag }
 import ./wheel { lap }
@@ -63,7 +64,7 @@ test "whatever is changed or jammed, each arm reaches the next axle, and the las
   tick: Tick,
 ) {
   rig = machine_after(acts)
-  pose = rig.pose(tick)
+  pose = Pose(rig, tick)
   joints = pose.axles + [pose.brush]
   for index, jam in rig.jams {
     arm = model_arm(rig.fit.wheels[index], rig.changes[index], jam else tick)

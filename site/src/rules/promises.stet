@@ -3,6 +3,7 @@ import ./chain
 import ./doodle { Doodle }
 import ./fit { Fit }
 import ./machine { Machine }
+import ./pose { Pose }
 import ./shared { Shared }
 import ./wheel { Tick, lap }
 import ./tolerance { Stray }
@@ -11,7 +12,7 @@ import ./tolerance { Stray }
 pub proof fn brush_paints_picture(rig: Machine, step: Size) {
   require step <= chain.picture_steps
 
-  claim identical(rig.pose(step * lap / chain.picture_steps).brush, rig.picture()[step])
+  claim identical(Pose(rig, step * lap / chain.picture_steps).brush, rig.picture()[step])
 }
 
 // Nothing alters the fit. So whatever came between, once every wheel is free, and the changes and
@@ -21,7 +22,7 @@ pub proof fn free_machines_agree(before: Machine, after: Machine) {
   require before.is_free() and after.is_free() and after.changes == before.changes
 
   claim identical(after, before) and identical(after.picture(), before.picture())
-  claim every tick: Tick { identical(after.pose(tick), before.pose(tick)) }
+  claim every tick: Tick { identical(Pose(after, tick), Pose(before, tick)) }
 }
 
 // Once every wheel is put back and free, the machine is the doodle's own at that tolerance.

@@ -6,6 +6,7 @@ import ../rules/bulges { Loss }
 import ../rules/change { Changes }
 import ../rules/fit { Fit }
 import ../rules/machine { Machine }
+import ../rules/pose { Pose }
 import ../rules/presets { Preset }
 import ../rules/shared { Shared }
 import ../rules/tolerance { Stray }
@@ -39,7 +40,7 @@ pub live tinkered_stray: Stray? = if @rig.changed_on_wall() == 0 {
 }
 
 // Where the machine shows, which is what taps and the close-up go by.
-pub live pose = @rig.pose(walk.tick).moved_by(glide.lag)
+pub live pose = Pose(@rig, walk.tick).moved_by(glide.lag)
 
 // What a link to the wall has to hold.
 pub fn to_share() -> Shared { Shared.of(@drawn, @rig) }
