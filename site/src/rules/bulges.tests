@@ -3,6 +3,7 @@ import ./doodle { Doodle }
 import ./fit { Fit }
 import ./presets { Preset }
 import ./shapes { distance_to_line, scribble, square }
+import ./stepping
 import ./wheel { Tick }
 
 fn loss_from(drawn: Doodle, index: Size, tick: Tick = 0) -> Loss {
@@ -94,7 +95,9 @@ test "any pair of any straight line's wheels makes just its two tips" (
   drawn = scribble([from, to]) else return
   var rig = Machine(Fit(drawn), 200)
   while rig.count() % 2 == 1 {
-    rig.set_tolerance(rig.tolerance_for_more() else panic("the pair's other wheel comes closer"))
+    rig.set_tolerance(
+      stepping.tolerance_for_more(rig) else panic("the pair's other wheel comes closer")
+    )
   }
 
   first = Size(pair) % (rig.count() / 2) * 2

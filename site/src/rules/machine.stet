@@ -171,36 +171,6 @@ pub fn Machine.set_tolerance(edit self, limit: Stray) {
   @tolerance = limit
 }
 
-// The tolerance that More sets, or none if it has nowhere to go. The wheels stop at the first count
-// that meets the tolerance, so both buttons pass over a count that's no closer than a smaller one.
-pub fn Machine.tolerance_for_more(self) -> Stray? {
-  claim match result {
-    some(limit) => any next in @count() + 1..=@fit.wheels.size {
-      limit == @fit.strays[next]
-        and @fit.is_first_to_meet(next, limit)
-        and every passed in @count() + 1..next { not @fit.is_closest_yet(passed) }
-    }
-    none => every other in @count() + 1..=@fit.wheels.size { not @fit.is_closest_yet(other) }
-  }
-
-  @fit.strays[@count()..].first_where(worst => worst < @fit.strays[@count()])
-}
-
-// The same for Fewer, which never takes off the only wheel that's left.
-pub fn Machine.tolerance_for_fewer(self) -> Stray? {
-  claim match result {
-    some(limit) => any next in 1..@count() {
-      limit == @fit.strays[next]
-        and @fit.is_first_to_meet(next, limit)
-        and every passed in next + 1..@count() { not @fit.is_closest_yet(passed) }
-    }
-    none => every other in 1..@count() { not @fit.is_closest_yet(other) }
-  }
-
-  closest = @fit.strays[..@count()].min() else panic("a wheel is always mounted")
-  if closest < @fit.strays[0] { closest } else { none }
-}
-
 // Jams a wheel where it stands at `tick`, or frees it if it's jammed.
 pub fn Machine.toggle(edit self, index: Size, tick: Tick) {
   require index < @count()

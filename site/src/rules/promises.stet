@@ -6,6 +6,7 @@ import ./machine { Machine }
 import ./pose { Pose }
 import ./shared { Shared }
 import ./wheel { Tick, lap }
+import ./stepping
 import ./tolerance { Stray }
 
 // The brush passes through each point of the picture in turn, whichever wheels are jammed.
@@ -70,8 +71,8 @@ pub fn fewer_undoes_more(before: Machine) -> ProofOnly<Bool> {
   claim result
 
   var after = copy before
-  after.set_tolerance(before.tolerance_for_more() else return proof_only(true))
-  after.set_tolerance(after.tolerance_for_fewer() else return proof_only(false))
+  after.set_tolerance(stepping.tolerance_for_more(before) else return proof_only(true))
+  after.set_tolerance(stepping.tolerance_for_fewer(after) else return proof_only(false))
   prove after.count() == before.count()
   prove identical(after.jams, before.jams)
   prove identical(after.wheels(), before.wheels())

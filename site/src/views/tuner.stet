@@ -1,4 +1,5 @@
 // The controls for the tolerance, and what it comes to in wheels.
+import ../rules/stepping
 import ../rules/tolerance { percent, stops }
 import ../state/studio
 import ./chart { Chart }
@@ -17,9 +18,9 @@ pub view Tuner() {
   <section class="tuner">
     <h2>"Choose how close is close enough"</h2>
     <div class="reading">
-      <Stepper label="Fewer" next={studio.rig.tolerance_for_fewer()}/>
+      <Stepper label="Fewer" next={stepping.tolerance_for_fewer(studio.rig)}/>
       <output class="count">{@count.with_noun("wheel", "wheels")}</output>
-      <Stepper label="More" next={studio.rig.tolerance_for_more()}/>
+      <Stepper label="More" next={stepping.tolerance_for_more(studio.rig)}/>
       <span class="limit">"Tolerance " <b>{percent(@limit)}</b></span>
     </div>
     <div class="slider">
