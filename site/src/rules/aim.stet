@@ -5,9 +5,9 @@ import ./wheel { Wheel }
 // Half the width of the cross on a jammed wheel, which is big enough to find on the smallest one.
 pub fn cross_size(radius: F64, zoom: F64) -> F64 { (radius * 0.3).clamp(4.0 / zoom, 14.0) }
 
-// A jammed wheel makes no turns. Its cross's sticks run diagonally, and have round ends.
+// Only a stuck wheel has a cross. Its sticks run diagonally, and have round ends.
 fn is_on_cross(point: Vector, marked: Wheel, axle: Vector, zoom: F64) -> Bool {
-  marked.turns == 0 and point.distance_to(axle) <= 1.65 * cross_size(marked.radius, zoom)
+  marked.is_stuck() and point.distance_to(axle) <= 1.65 * cross_size(marked.radius, zoom)
 }
 
 // The jammed wheel whose cross is under the point, or the nearest if there are several.

@@ -82,7 +82,7 @@ pub fn Machine.free_wheels(self) -> List<Wheel> {
   List.filled_by(@count(), index => @changes[index].applied_to(@fit.wheels[index]))
 }
 
-// The mounted wheels, as they turn now.
+// The mounted wheels, as they turn now. Each entry in `jams` shows here as a stuck wheel.
 pub fn Machine.wheels(self) -> List<Wheel> {
   claim result.size == @jams.size
   claim every index, jam in @jams { (result[index].turns != 0) == (jam is none) }
@@ -95,7 +95,7 @@ pub fn Machine.wheels(self) -> List<Wheel> {
 
   free = @free_wheels()
   List.filled_by(@count(), index => match @jams[index] {
-    some(tick) => free[index].stopped_at(tick)
+    some(tick) => free[index].stuck_at(tick)
     none => free[index]
   })
 }
@@ -105,7 +105,7 @@ pub fn Machine.turning(self) -> List<Wheel> {
   claim identical(result, @wheels().filter(it => it.turns != 0))
   claim if @is_free() { identical(result, @wheels()) }
 
-  @wheels().filter(it => it.turns != 0)
+  @wheels().filter(it => not it.is_stuck())
 }
 
 // Where the first axle is. The stuck arms would shove the picture aside, so the whole machine sits
@@ -115,7 +115,7 @@ pub fn Machine.hub(self) -> Vector {
   claim identical(result, @fit.target.hub - chain.end_of_chain(Vector {}, stuck, 0))
   claim if @is_free() { identical(result, @fit.target.hub) }
 
-  @fit.target.hub - chain.brush(Vector {}, @wheels().filter(it => it.turns == 0), 0)
+  @fit.target.hub - chain.brush(Vector {}, @wheels().filter(it => it.is_stuck()), 0)
 }
 
 // The line that's painted on the wall, which is what the unjammed wheels draw by themselves.

@@ -21,6 +21,10 @@ pub fn turned(turns: Turns, tick: Tick) -> F64 {
 pub fn Wheel.angle(self, tick: Tick) -> F64 { @phase + turned(@turns, tick) }
 pub fn Wheel.arm(self, tick: Tick) -> Vector { Vector.polar(@radius, @angle(tick)) }
 
+// A stuck wheel is what a jam makes of a free one, and no other wheel makes no turns. Claims spell
+// that out, so that a slip here can't change them too.
+pub fn Wheel.is_stuck(self) -> Bool { @turns == 0 }
+
 // Whether this wheel stands, all through the lap, just as `free` stood at `tick`.
 pub spec fn Wheel.is_stuck_as(self, free: Wheel, tick: Tick) -> Bool {
   @turns == 0
@@ -29,7 +33,7 @@ pub spec fn Wheel.is_stuck_as(self, free: Wheel, tick: Tick) -> Bool {
 }
 
 // A jammed wheel still makes a whole number of turns in a lap, which is none.
-pub fn Wheel.stopped_at(self, tick: Tick) -> Wheel {
+pub fn Wheel.stuck_at(self, tick: Tick) -> Wheel {
   claim result.is_stuck_as(self, tick)
 
   Wheel { turns: 0, radius: @radius, phase: @angle(tick) }
