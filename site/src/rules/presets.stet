@@ -22,7 +22,7 @@ pub fn Preset.doodle(self) -> Doodle {
     :square => points([(120, 120), (520, 120), (520, 520), (120, 520)])
   }
 
-  Doodle.of(corners) else panic("a preset is too small")
+  Doodle.of(corners) else panic("a preset is too small or too long")
 }
 
 pub fn is_preset(drawn: Doodle) -> Bool { Preset.all.any(preset => preset.doodle() == drawn) }

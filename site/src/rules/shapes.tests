@@ -16,7 +16,7 @@ pub fn points(corners: [(Int, Int)]) -> List<Vector> {
 }
 
 pub fn polygon(corners: [(Int, Int)]) -> Doodle {
-  Doodle.of(points(corners)) else panic("the polygon is too small")
+  Doodle.of(points(corners)) else panic("the polygon is too small or too long")
 }
 
 pub fn repeated(corners: [Vector], times: Size) -> List<Vector> {

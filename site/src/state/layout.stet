@@ -12,7 +12,7 @@ pub data Layout {
   countryside: Vector,
 }
 
-const wide = Layout {
+pub const wide = Layout {
   left: -470.0,
   top: -60.0,
   width: 1136.0,

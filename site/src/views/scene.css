@@ -1,7 +1,14 @@
-.scene { grid-area: scene; position: relative; overflow: hidden; border-radius: 1rem; user-select: none; -webkit-user-select: none }
-
-/* The wall is 640 of the wide layout's 1136, so this keeps all of it on a short screen. */
-.scene { justify-self: center; width: min(100%, (100svh - 1.5rem) * 1136 / 640) }
+.scene {
+  grid-area: scene;
+  position: relative;
+  justify-self: center;
+  /* This keeps all of the wall on a short screen. scene.stet sets the two sizes. */
+  width: min(100%, (100svh - 1.5rem) * var(--wide-width) / var(--wall-size));
+  overflow: hidden;
+  border-radius: 1rem;
+  user-select: none;
+  -webkit-user-select: none;
+}
 
 .backdrop { display: block; width: 100% }
 .layer { position: absolute; will-change: transform }

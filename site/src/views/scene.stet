@@ -9,7 +9,7 @@ pub view Scene() {
   live frame = layout.current
   live view_box = "{@frame.left} {@frame.top} {@frame.width} {@frame.height}"
 
-  <div class="scene">
+  <div class="scene" style.--wide-width={layout.wide.width} style.--wall-size={wall_size}>
     <svg class="backdrop" viewBox={@view_box} aria-hidden="true"><Landscape/></svg>
     <div
       class="layer"

@@ -227,14 +227,14 @@ test "a press shows the whole line on a first lap, and the donkey keeps its plac
   expect attribute(tab, ".well-wheel", "transform") == donkey
 }
 
-// The row was 33.4 high before it had buttons.
+// The tolerance's two lines make the row 32 high.
 test "the buttons make the count's row no taller, and hold still as the figures change" {
   tab = open_on_screen(each(1280, 320), 800, address: tinkered_square(4713), has_touch: true)
   places = tab.bounding_boxes(css(".reading button")).map(box => box.x)
   for limit in [4713, 1] {
     tab.visit(tinkered_square(limit))
     expect tab.bounding_boxes(css(".reading button")).map(box => box.x) == places
-    expect tab.bounding_box(css(".reading")).height <= 33.4
+    expect tab.bounding_box(css(".reading")).height <= 32.0
     expect not tab.overflows_horizontally(css("html, .count, .limit"))
   }
 }
