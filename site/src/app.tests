@@ -4,8 +4,8 @@ import ./rules/presets { Preset }
 import ./rules/shapes { distance_to_line, worst_miss, zigzag }
 import ./rules/vector { Vector }
 import ./testing/opening { open_fine_cat, open_square_at }
-import ./testing/reading { chosen_doodle, is_circle, path }
-import ./testing/working { click_peg, draw, slide_to }
+import ./testing/reading { chosen_doodle, count_and_tolerance, is_circle, path }
+import ./testing/working { click_peg, draw, slide_to, triangle }
 
 with test_tabs
 
@@ -15,6 +15,27 @@ test "the page opens on the cat, and shows whichever doodle is chosen" {
   tab.click("Square")
   expect chosen_doodle(tab) == "Square"
   expect tab.attribute(css(".doodle"), "d") == "M120,120 520,120 520,520 120,520Z"
+}
+
+test "README.md's example gives the figures that it says" {
+  tab = open_tab("/")
+  expect chosen_doodle(tab) == "Cat" and count_and_tolerance(tab) == "33 wheels at 2%"
+  tab.click("Square")
+  expect count_and_tolerance(tab) == "8 wheels at 2%"
+  expect tab.has_text(css(".verdict"), "The brush strays by 1.79% of the doodle’s size.")
+  slide_to(tab, 500)
+  expect count_and_tolerance(tab) == "3 wheels at 5%" and tab.has_text(css(".verdict"), "by 4.74%")
+
+  earlier = path(tab, ".picture")
+  click_peg(tab, 2)
+  expect tab.texts(css(".report")) == [
+    "Wheel 2 is jammed. With 3 turns counterclockwise in each lap, it pushed out the 4 bulges in gold.",
+  ]
+  click_peg(tab, 2)
+  expect path(tab, ".picture") == earlier
+
+  draw(tab, triangle)
+  expect chosen_doodle(tab) == "Yours 1"
 }
 
 test "the slider adds and removes wheels, and the figures follow" {

@@ -39,7 +39,7 @@ test "both of two doodles are on offer after Back, a preset and a reload" {
 test "however two tabs move about, both offer the six newest doodles that either has shown" {
   set_time_limit(120s)
   tabs = [open_tab("/"), open_tab("/")]
-  ready_made = Preset.all.map(it => svg.ring(it.doodle().corners))
+  preset_paths = Preset.all.map(it => svg.ring(it.doodle().corners))
   var dice = random.new(1), newest = List<Text>(), pushed_out = 0
   for _ in 0..50 {
     tab = tabs[dice.below(2)]
@@ -49,7 +49,7 @@ test "however two tabs move about, both offer the six newest doodles that either
 
     shown = doodle_path(tab)
     if (shown != before or move == :reload)
-        and not ready_made.has(shown)
+        and not preset_paths.has(shown)
         and not newest.has(shown) {
       newest.insert(0, shown)
       if newest.size > 6 { pushed_out += 1 }
