@@ -26,6 +26,7 @@ pub fn encode_shared(held: Shared) -> Text {
 }
 
 pub fn decode_shared(text: Str) -> Shared fails Refusal {
+  // A plain link's only dot is the one after its checksum.
   is_plain = text.bytes.count(byte => byte == '.') <= 1
   if is_plain {
     return Shared { drawn: decode_doodle(text), tinkering: none }
